@@ -32,3 +32,28 @@ pub fn Catalog.items_at(self, positions: [Size]) -> List<Item> {
 
   positions.map(position => @items[position])
 }
+
+// Checks a caller's ranking, and returns the position of each of its items.
+pub fn Catalog.positions_of(self, ranking: [Item]) -> List<Size> fails Problem {
+  claim succeeds == (ranking.all_distinct(item => item) and ranking.all(item => @items.has(item)))
+  claim if succeeds {
+    result.size == ranking.size and result.all_distinct(position => position)
+  }
+
+  claim if succeeds {
+    every place, position in result { @items.get(position) == ranking[place] }
+  }
+
+  var positions = List<Size>(), seen = Set<Size>()
+  for place, item in ranking {
+    invariant positions.size == place and positions.all_distinct(position => position)
+    invariant every at, position in positions { @items.get(position) == ranking[at] }
+    invariant every position: Size { seen.has(position) == positions.has(position) }
+
+    position = @positions.get(item) else fail :unknown_item(place)
+    if not seen.add(position) { fail :repeated_item(place) }
+    positions.push(position)
+  }
+
+  positions
+}

@@ -1,6 +1,7 @@
 // Why a call refused its input.
 pub type Problem =
   | repeated_item(Size)  // The item at this index is also earlier in its list.
+  | unknown_item(Size)   // The item at this index of a ranking isn't one of the model's.
   | bad_noise(F64)
   | bad_random_number(F64)
 
@@ -8,6 +9,7 @@ Problem is Shown {
   fn text(self) -> Text {
     match self {
       :repeated_item(index) => "the item at index {index} is a repeat"
+      :unknown_item(index) => "the item at index {index} isn't one of the model's"
       :bad_noise(noise) => "the noise must be from 0 to 1, but it's {noise}"
       :bad_random_number(number) =>
         "a random number must be at least 0 and less than 1, but one was {number}"

@@ -2,18 +2,35 @@ import ../catalog { Catalog }
 import ../orders/swaps
 import ../problem { Problem }
 import ../uniform { Uniform }
-import ./noise { Noise, pick_skip }
+import ./noise { LogNoise, Noise, log_totals, log_weight, more_swaps_weigh_no_more, pick_skip }
 
 // Rankings near a reference order. Each pair that's swapped multiplies a ranking's probability by
 // the noise, so 0 always gives the reference, and 1 makes every order equally likely.
-pub type Mallows<Item: Key + Copy + Owned> { catalog: Catalog<Item>, pub readonly noise: Noise }
+pub type Mallows<Item: Key + Copy + Owned> {
+  catalog: Catalog<Item>,
+  pub readonly noise: Noise,
+  log_noise: LogNoise,
+  log_totals: List<F64>,  // This is indexed by a ranking's size.
+} where log_totals.size == catalog.items.size + 1
 
 // The reference lists each item once, best first. The noise is from 0 to 1.
 pub fn Mallows.new(reference: [Item], noise: F64) -> Mallows<Item> fails Problem {
   claim succeeds == (0.0 <= noise <= 1.0 and reference.all_distinct(item => item))
   claim if succeeds { result.reference() == reference and result.noise == noise }
 
-  Mallows { catalog: Catalog.new(reference), noise: Noise.of(noise) else fail :bad_noise(noise) }
+  from_catalog(Catalog.new(reference), Noise.of(noise) else fail :bad_noise(noise))
+}
+
+fn from_catalog<Item: Key + Copy + Owned>(
+  take catalog: Catalog<Item>,
+  noise: Noise,
+) -> Mallows<Item> {
+  Mallows {
+    log_totals: log_totals(noise, catalog.items.size),
+    log_noise: noise.ln(),
+    catalog,
+    noise,
+  }
 }
 
 pub fn Mallows.reference(self) -> [Item] { @catalog.items }
@@ -47,6 +64,49 @@ pub fn Mallows.draw_top(self, count: Size, random: fn() -> F64) -> List<Item> fa
 
   size = @reference().size
   @catalog.items_at(draw_positions(@noise, size, uniform.collect(min(count, size), random)))
+}
+
+// Counts the pairs that the ranking and the reference put in opposite orders, which is known as
+// the Kendall tau distance. A top-only ranking has no say about two items that it leaves out.
+pub fn Mallows.swapped_pairs(self, ranking: [Item]) -> Int fails Problem {
+  claim succeeds
+    == (ranking.all_distinct(item => item) and ranking.all(item => @reference().has(item)))
+  claim if succeeds {
+    0 <= result == swaps.swapped_pairs(@catalog.positions_of(ranking))
+  }
+
+  swaps.count(@catalog.positions_of(ranking))
+}
+
+// Returns the probability that a draw begins with this ranking. For a long one that's often too
+// small for a float and rounds to 0, so use `log_probability`.
+pub fn Mallows.probability(self, ranking: [Item]) -> F64 fails Problem {
+  @log_probability(ranking).exp()
+}
+
+// Returns the probability's natural logarithm, which is minus infinity if it can't be drawn.
+pub fn Mallows.log_probability(self, ranking: [Item]) -> F64 fails Problem {
+  claim succeeds == (@swapped_pairs(ranking) returns _)
+  claim if succeeds {
+    identical(result, log_weight(@log_noise, @swapped_pairs(ranking)) - @log_totals[ranking.size])
+  }
+
+  log_weight(@log_noise, @swapped_pairs(ranking)) - @log_totals[ranking.size]
+}
+
+pub proof fn more_swaps_are_never_likelier(model: Mallows<Int>, near: [Int], far: [Int]) {
+  require near.size == far.size <= model.reference().size
+  claim if model.swapped_pairs(near) returns few
+      and model.swapped_pairs(far) returns many
+      and few < many {
+    not (model.log_probability(far) > model.log_probability(near))
+  }
+
+  if model.swapped_pairs(near) returns few
+      and model.swapped_pairs(far) returns many
+      and few < many {
+    more_swaps_weigh_no_more(model.log_noise, few, many, model.log_totals[near.size])
+  }
 }
 
 fn draw_positions(noise: Noise, size: Size, numbers: [Uniform]) -> List<Size> {

@@ -4,6 +4,7 @@
 import ../uniform { Uniform }
 
 pub type Noise = F64 where 0.0 <= it <= 1.0
+pub type LogNoise = F64 where it <= 0.0
 
 // Turns a random number into how many of the `left` items to skip.
 pub fn pick_skip(noise: Noise, left: Size, number: Uniform) -> Size {
@@ -22,4 +23,40 @@ pub fn pick_skip(noise: Noise, left: Size, number: Uniform) -> Size {
 
   // A number just below 1 can round up to `left` itself.
   skip.to_int_clamped(0, left - 1)
+}
+
+// Returns the logarithm of the total weight of all rankings with 0 places, with 1, and so on up to
+// `size`. A weight divided by its total is a probability.
+pub fn log_totals(noise: Noise, size: Size) -> List<F64> {
+  claim result.size == size + 1
+
+  var totals: List<F64> = [0.0]
+  for place in 0..size {
+    // The place's weights add up to 1 + noise + … + noise^(size - place - 1).
+    totals.push(totals[place] + (noise * geometric_sum(noise, size - place - 1)).log1p())
+  }
+
+  totals
+}
+
+// Returns 1 + noise + noise^2 + …, to this many terms.
+fn geometric_sum(noise: Noise, terms: Size) -> F64 {
+  if noise == 1.0 or terms == 0 { return F64(terms) }
+  -(F64(terms) * noise.ln()).expm1() / (1.0 - noise)
+}
+
+// Returns the logarithm of noise^swaps.
+pub fn log_weight(log_noise: LogNoise, swaps: Int) -> F64 {
+  // At zero noise the product would be 0 times infinity.
+  if swaps == 0 { 0.0 } else { F64(swaps) * log_noise }
+}
+
+// Rounding can make the two equal, but it can't reverse them.
+pub proof fn more_swaps_weigh_no_more(log_noise: LogNoise, few: Int, many: Int, log_total: F64) {
+  require 0 <= few < many <= Int.max_value()
+  claim not (log_weight(log_noise, many) - log_total > log_weight(log_noise, few) - log_total)
+
+  prove F64(few) <= F64(many) and 1.0 <= F64(many) <= 1e19
+  prove if few > 0 { 1.0 <= F64(few) }
+  prove log_weight(log_noise, many) <= log_weight(log_noise, few)
 }

@@ -39,7 +39,7 @@ pub fn ranking_of(skips: [Size]) -> List<Size> {
 // Returns the number of pairs that the ranking and the reference put in opposite orders.
 pub fn count(ranking: [Size]) -> Int {
   proved require ranking.all_distinct(item => item)
-  claim result == swapped_pairs(ranking)
+  claim result == swapped_pairs(ranking) and result >= 0
 
   last = ranking.max() else return 0
   var slots = pool.new(last + 1), swaps = 0

@@ -2,3 +2,41 @@
 pub const almost_one = 0.9999999999999999
 
 pub fn numbers_below(size: Size) -> List<Int> { List.filled_by(size, number => number) }
+
+// Every ranking of `count` of the numbers below `size`.
+pub fn all_rankings(size: Size, count: Size) -> List<List<Int>> {
+  if count == 0 { return [[]] }
+  all_rankings(size, count - 1).flat_map(start => {
+    numbers_below(size).filter(item => not start.has(item)).map(item => start + [item])
+  })
+}
+
+// Looks at each pair in turn. An item that's left out is below all that are listed.
+pub fn plain_swapped_pairs(reference: [Int], ranking: [Int]) -> Int {
+  var swaps = 0
+  for at, worse in reference {
+    for better in reference[..at] {
+      if (ranking.find(worse) else ranking.size) < (ranking.find(better) else ranking.size) {
+        swaps += 1
+      }
+    }
+  }
+
+  swaps
+}
+
+// Expects each ranking to be drawn as often as its probability says, to five standard deviations.
+pub fn expect_frequencies(
+  rankings: [List<Int>],
+  probability: fn([Int]) -> F64,
+  draw: fn() -> List<Int>,
+) {
+  draws = 20_000
+  var counts = Map<List<Int>, Int>()
+  for _ in 0..draws { counts.increment(draw()) }
+  for ranking in rankings {
+    chance = probability(ranking)
+    mean = F64(draws) * chance
+    expect F64(counts.get(ranking) else 0).is_near(mean, 5.0 * (mean * (1.0 - chance)).sqrt())
+  }
+}
