@@ -4,6 +4,7 @@ pub type Problem =
   | unknown_item(Size)   // The item at this index of a ranking isn't one of the model's.
   | bad_noise(F64)
   | bad_random_number(F64)
+  | unreachable_swaps(F64, F64)  // The number that was asked for, and the most that noise can give.
 
 Problem is Shown {
   fn text(self) -> Text {
@@ -13,6 +14,8 @@ Problem is Shown {
       :bad_noise(noise) => "the noise must be from 0 to 1, but it's {noise}"
       :bad_random_number(number) =>
         "a random number must be at least 0 and less than 1, but one was {number}"
+      :unreachable_swaps(wanted, most) =>
+        "the mean number of swapped pairs must be from 0 to {most}, but it's {wanted}"
     }
   }
 }

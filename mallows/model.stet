@@ -2,7 +2,10 @@ import ../catalog { Catalog }
 import ../orders/swaps
 import ../problem { Problem }
 import ../uniform { Uniform }
-import ./noise { LogNoise, Noise, log_totals, log_weight, more_swaps_weigh_no_more, pick_skip }
+import ./noise {
+  LogNoise, Noise, log_totals, log_weight, mean_swaps, more_swaps_weigh_no_more, noise_for_swaps,
+  pick_skip,
+}
 
 // Rankings near a reference order. Each pair that's swapped multiplies a ranking's probability by
 // the noise, so 0 always gives the reference, and 1 makes every order equally likely.
@@ -21,6 +24,21 @@ pub fn Mallows.new(reference: [Item], noise: F64) -> Mallows<Item> fails Problem
   from_catalog(Catalog.new(reference), Noise.of(noise) else fail :bad_noise(noise))
 }
 
+// Tunes the noise so that a full ranking has this many swapped pairs on average. The most that
+// noise can give is half of all the pairs, or n(n - 1)/4 for n items.
+pub fn Mallows.with_expected_swaps(reference: [Item], wanted: F64) -> Mallows<Item> fails Problem {
+  claim if succeeds { result.reference() == reference }
+  claim if succeeds and wanted == 0.0 { result.noise == 0.0 }
+
+  catalog = Catalog.new(reference)
+  filled = one_full_ranking(reference.size)
+  most = mean_swaps(1.0, reference.size, filled)
+  if not (0.0 <= wanted <= most) { fail :unreachable_swaps(wanted, most) }
+  from_catalog(catalog, noise_for_swaps(wanted, reference.size, filled))
+}
+
+fn one_full_ranking(size: Size) -> List<Size> { List.filled(size, Size(1)) }
+
 fn from_catalog<Item: Key + Copy + Owned>(
   take catalog: Catalog<Item>,
   noise: Noise,
@@ -34,6 +52,11 @@ fn from_catalog<Item: Key + Copy + Owned>(
 }
 
 pub fn Mallows.reference(self) -> [Item] { @catalog.items }
+
+// Returns the mean number of swapped pairs in a full ranking.
+pub fn Mallows.expected_swaps(self) -> F64 {
+  mean_swaps(@noise, @reference().size, one_full_ranking(@reference().size))
+}
 
 // Draws a ranking of all the items, best first. It calls `random` once for each place, for a number
 // that's at least 0 and less than 1.

@@ -51,6 +51,45 @@ pub fn log_weight(log_noise: LogNoise, swaps: Int) -> F64 {
   if swaps == 0 { 0.0 } else { F64(swaps) * log_noise }
 }
 
+// Returns the mean number of swapped pairs in a batch of rankings of `size` items, where
+// `filled[place]` of the rankings are long enough to have that place.
+pub fn mean_swaps(noise: Noise, size: Size, filled: [Size]) -> F64 {
+  require filled.size <= size
+
+  // These are the sums of noise^s and of s * noise^s, over the skips s that a place allows. The
+  // closed formula for their ratio loses all of its digits as the noise nears 1.
+  var weight = 0.0, weighted_skips = 0.0, swaps = 0.0
+  for place in reverse 0..size {
+    weighted_skips = noise * (weighted_skips + weight)
+    weight = 1.0 + noise * weight
+    if place < filled.size { swaps += F64(filled[place]) * (weighted_skips / weight) }
+  }
+
+  swaps
+}
+
+// Returns the noise whose `mean_swaps` is closest to the target.
+pub fn noise_for_swaps(target: F64, size: Size, filled: [Size]) -> Noise {
+  claim if target == 0.0 { result == 0.0 }
+
+  if target <= 0.0 { return 0.0 }
+  if target >= mean_swaps(1.0, size, filled) { return 1.0 }
+
+  // Positive floats are in the same order as their bits. Halving the range of the bits finds a tiny
+  // noise as precisely as a large one.
+  var low = F64(0).bits(), high = F64(1).bits()
+  while high - low > 1 {
+    middle = low + (high - low) / 2
+    if mean_swaps(F64.from_bits(middle), size, filled) < target {
+      low = middle
+    } else {
+      high = middle
+    }
+  }
+
+  F64.from_bits(high)
+}
+
 // Rounding can make the two equal, but it can't reverse them.
 pub proof fn more_swaps_weigh_no_more(log_noise: LogNoise, few: Int, many: Int, log_total: F64) {
   require 0 <= few < many <= Int.max_value()
