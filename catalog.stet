@@ -57,3 +57,23 @@ pub fn Catalog.positions_of(self, ranking: [Item]) -> List<Size> fails Problem {
 
   positions
 }
+
+// Checks the rankings that a model is to be fitted to, and returns them as positions.
+pub fn Catalog.observations(self, rankings: [List<Item>]) -> List<List<Size>> fails Problem {
+  claim if succeeds {
+    result.size == rankings.size and result.any(ranking => not ranking.is_empty())
+  }
+
+  claim if succeeds {
+    every index, ranking in result {
+      ranking.size == rankings[index].size
+        and ranking.all_distinct(position => position)
+        and every place, position in ranking { @items.get(position) == rankings[index][place] }
+    }
+  }
+
+  if rankings.all(ranking => ranking.is_empty()) { fail :no_rankings }
+  List.filled_by(rankings.size, index => {
+    @positions_of(rankings[index]) catch problem { fail Problem.bad_ranking(index, problem) }
+  })
+}

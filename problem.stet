@@ -5,6 +5,8 @@ pub type Problem =
   | bad_noise(F64)
   | bad_random_number(F64)
   | unreachable_swaps(F64, F64)  // The number that was asked for, and the most that noise can give.
+  | bad_ranking(Size, Problem)   // What's wrong with the observed ranking at this index.
+  | no_rankings
 
 Problem is Shown {
   fn text(self) -> Text {
@@ -16,6 +18,8 @@ Problem is Shown {
         "a random number must be at least 0 and less than 1, but one was {number}"
       :unreachable_swaps(wanted, most) =>
         "the mean number of swapped pairs must be from 0 to {most}, but it's {wanted}"
+      :bad_ranking(index, problem) => "in the ranking at index {index}, {problem}"
+      :no_rankings => "fitting needs at least one ranking that isn't empty"
     }
   }
 }

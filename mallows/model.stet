@@ -37,6 +37,23 @@ pub fn Mallows.with_expected_swaps(reference: [Item], wanted: F64) -> Mallows<It
   from_catalog(catalog, noise_for_swaps(wanted, reference.size, filled))
 }
 
+// Finds the noise that makes the observed rankings likeliest, for a reference that you know. They
+// may be full or top-only. If they stray further than chance would, the noise is 1.
+pub fn Mallows.fit_noise(reference: [Item], rankings: [List<Item>]) -> Mallows<Item> fails Problem {
+  claim if succeeds { result.reference() == reference }
+
+  catalog = Catalog.new(reference)
+
+  // The likelihood peaks where the model expects as many swapped pairs as were observed.
+  var observed_swaps = 0, filled = List.filled(reference.size, Size(0))
+  for ranking in catalog.observations(rankings) {
+    observed_swaps += swaps.count(ranking)
+    for place in 0..ranking.size { filled[place] += 1 }
+  }
+
+  from_catalog(catalog, noise_for_swaps(F64(observed_swaps), reference.size, filled))
+}
+
 fn one_full_ranking(size: Size) -> List<Size> { List.filled(size, Size(1)) }
 
 fn from_catalog<Item: Key + Copy + Owned>(

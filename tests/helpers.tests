@@ -1,3 +1,5 @@
+import random
+
 // The largest float that's less than 1.
 pub const almost_one = 0.9999999999999999
 
@@ -39,4 +41,20 @@ pub fn expect_frequencies(
     mean = F64(draws) * chance
     expect F64(counts.get(ranking) else 0).is_near(mean, 5.0 * (mean * (1.0 - chance)).sqrt())
   }
+}
+
+// What a generated test makes a ranking from.
+pub data Sketch { seed: u8, length: u8 }
+
+// Makes rankings of the numbers below `size`. The first has at least one item.
+pub fn rankings_from(size: Size, first: Sketch, rest: [Sketch]) -> List<List<Int>> {
+  var rankings =
+    [random.new(first.seed).sample(numbers_below(size), 1 + Int(first.length) % size)].list()
+  for sketch in rest {
+    rankings.push(
+      random.new(sketch.seed).sample(numbers_below(size), Int(sketch.length) % (size + 1))
+    )
+  }
+
+  rankings
 }
