@@ -16,4 +16,5 @@ import ./mallows/noise
 pub type Noise = noise.Noise
 
 pub type Mallows<Item: Key + Copy + Owned> = mallows.Mallows<Item>
+pub type MallowsFit<Item: Key + Copy + Owned> = mallows.MallowsFit<Item>
 pub type Problem = problem.Problem

@@ -2,6 +2,7 @@ import ../catalog { Catalog }
 import ../orders/swaps
 import ../problem { Problem }
 import ../uniform { Uniform }
+import ./consensus
 import ./noise {
   LogNoise, Noise, log_totals, log_weight, mean_swaps, more_swaps_weigh_no_more, noise_for_swaps,
   pick_skip,
@@ -52,6 +53,26 @@ pub fn Mallows.fit_noise(reference: [Item], rankings: [List<Item>]) -> Mallows<I
   }
 
   from_catalog(catalog, noise_for_swaps(F64(observed_swaps), reference.size, filled))
+}
+
+// The model that `Mallows.fit` found.
+pub type MallowsFit<Item: Key + Copy + Owned> =
+  | likeliest(Mallows<Item>)    // No reference and noise make the rankings likelier.
+  | approximate(Mallows<Item>)  // Moving one item wouldn't help, but moving several might.
+
+pub fn MallowsFit.model(self) -> read Mallows<Item> {
+  match self {
+    :likeliest(model) | :approximate(model) => model
+  }
+}
+
+// Estimates both the reference order and the noise from full or top-only rankings of these items.
+// The result is always the likeliest if the rankings mention no more than 16 items.
+pub fn Mallows.fit(items: [Item], rankings: [List<Item>]) -> MallowsFit<Item> fails Problem {
+  catalog = Catalog.new(items)
+  found = consensus.find(items.size, catalog.observations(rankings))
+  model = Mallows<Item>.fit_noise(found.order.map(position => items[position]), rankings)
+  if found.is_best { :likeliest(model) } else { :approximate(model) }
 }
 
 fn one_full_ranking(size: Size) -> List<Size> { List.filled(size, Size(1)) }

@@ -1,7 +1,7 @@
 import math
 import random
 import rankings { Mallows }
-import ./helpers { Sketch, numbers_below, rankings_from }
+import ./helpers { Sketch, all_rankings, numbers_below, plain_swapped_pairs, rankings_from }
 
 fn log_likelihood(model: Mallows<Int>, rankings: [List<Int>]) -> F64 {
   math.sum_of(rankings, ranking => model.log_probability(ranking))
@@ -40,4 +40,61 @@ test "fitting says which ranking is bad" {
   expect Mallows.fit_noise([1, 2], [[2, 2]]) fails :bad_ranking(0, :repeated_item(1))
   expect Mallows.fit_noise([1, 2], []) fails :no_rankings
   expect Mallows.fit_noise([1, 2], [[], []]) fails :no_rankings
+}
+
+fn total_swaps(reference: [Int], rankings: [List<Int>]) -> Int {
+  rankings.sum(ranking => plain_swapped_pairs(reference, ranking))
+}
+
+test "the fitted reference follows the majority, and not the mean place" {
+  // b has the best mean place, but most voters prefer a.
+  rankings =
+    List<List<Text>>.filled(3, ["a", "b", "c"]) + List<List<Text>>.filled(2, ["b", "c", "a"])
+  :likeliest(model) = Mallows<Text>.fit(["c", "b", "a"], rankings) else panic("it's exact")
+  expect model.reference() == ["a", "b", "c"]
+}
+
+test "items that are never listed go last, in the order given" {
+  expect Mallows.fit([5, 4, 3, 2], [[2, 4], [2]]).model().reference() == [2, 4, 5, 3]
+}
+
+test "no order has fewer swaps than the fitted reference" (first: Sketch, rest: [Sketch; 4]) {
+  rankings = rankings_from(5, first, rest)
+  :likeliest(model) = Mallows.fit(numbers_below(5), rankings) else panic("it's exact")
+  fewest = all_rankings(5, 5).map(order => total_swaps(order, rankings)).min()
+  expect total_swaps(model.reference(), rankings) == fewest
+  expect model.noise == Mallows.fit_noise(model.reference(), rankings).noise
+}
+
+test "a long order is recovered, and known to be the best, when the votes are clear" {
+  var rng = random.new(8)
+  truth = Mallows.new(rng.sample(numbers_below(60), 60), 0.5)
+  rankings = List.filled_by(200, _ => truth.draw(() => rng.float()))
+  :likeliest(model) = Mallows.fit(numbers_below(60), rankings) else panic("it's exact")
+  expect model.reference() == truth.reference() and model.noise.is_near(0.5, 0.02)
+}
+
+// Each item leads in one of these, so the majorities form a cycle through all of them.
+fn rotations(size: Size) -> List<List<Int>> {
+  List.filled_by(size, start => numbers_below(size).map(item => (start + item) % size))
+}
+
+test "a tangle of more than 16 items is reported as approximate" {
+  expect Mallows.fit(numbers_below(16), rotations(16)) is :likeliest(_)
+  expect Mallows.fit(numbers_below(17), rotations(17)) is :approximate(_)
+}
+
+test "moving one item doesn't improve an approximate fit" {
+  var rng = random.new(each(0..3))
+  rankings = List.filled_by(5, _ => rng.sample(numbers_below(24), rng.between(15, 24)))
+  :approximate(model) = Mallows.fit(numbers_below(24), rankings) else panic("it's a tangle")
+  swaps = total_swaps(model.reference(), rankings)
+  for from in 0..24 {
+    for to in 0..24 {
+      var order = copy model.reference()
+      item = order.remove(from)
+      order.insert(to, item)
+      expect total_swaps(order, rankings) >= swaps
+    }
+  }
 }

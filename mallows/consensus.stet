@@ -1,0 +1,151 @@
+// Looks for the order that has the fewest swapped pairs against some rankings, which is known as
+// their Kemeny consensus. Whatever the noise, that's the likeliest reference.
+//
+// The problem is NP-hard. So this improves a good guess one move at a time, and then splits it into
+// groups that no majority wants to mix. If every group is small enough to solve exactly, the whole
+// order is the best.
+
+// Solving a group takes about 20 ms at this size, and twice as long for each extra item.
+const largest_exact_group = 16
+
+pub data Consensus { order: List<Size>, is_best: Bool }
+
+// The rankings are of the numbers below `size`, and so is the result.
+pub fn find(size: Size, rankings: [List<Size>]) -> Consensus {
+  scores = borda_scores(size, rankings)
+  guess = List.filled_by(size, item => Size(item)).sorted_by(item => -scores[item])
+
+  // An item that's never listed belongs at the end. The rest are numbered by their places in the
+  // guess, so that the search takes no longer in a large catalog.
+  listed = scores.count(score => score > 0)
+  var places = List.filled(size, Size(0))
+  for place, item in guess { places[item] = place }
+  votes = Votes.new(listed, rankings.map(ranking => ranking.map(item => places[item])))
+
+  var order = List.filled_by(listed, item => Size(item)), is_best = true
+  while move_each_item(votes, edit order) {}
+  for (start, end) in groups(votes, order) {
+    if end - start > largest_exact_group {
+      is_best = false
+    } else if end - start > 1 {
+      solve_exactly(votes, edit order[start..end])
+    }
+  }
+
+  Consensus { order: order.map(place => guess[place]) + guess[listed..], is_best }
+}
+
+// An item's score is its wins less its losses over all pairs, counted up from an item that's never
+// listed. So it's positive for all the others.
+fn borda_scores(size: Size, rankings: [List<Size>]) -> List<Int> {
+  var scores = List.filled(size, 0)
+  for ranking in rankings {
+    for place, item in ranking { scores[item] += (size - 1 - place) - place + ranking.size }
+  }
+
+  scores
+}
+
+data Mention { ranking: Size, place: Size }
+
+// The rankings, and where each item comes in them.
+type Votes { rankings: List<List<Size>>, mentions: List<List<Mention>> }
+
+fn Votes.new(size: Size, take rankings: List<List<Size>>) -> Votes {
+  var mentions = List.filled(size, List<Mention>())
+  for index, ranking in rankings {
+    for place, item in ranking { mentions[item].push(Mention { ranking: index, place }) }
+  }
+
+  Votes { rankings, mentions }
+}
+
+// For each rival, returns how many more rankings put this item above it than below it. This is
+// worked out each time, since a table of all the pairs wouldn't fit in memory for a long list.
+fn Votes.margins(self, item: Size) -> List<Int> {
+  // A ranking that lists just one of the two prefers that one, and one that lists both cancels out.
+  mentions = @mentions[item]
+  var margins = @mentions.map(rival_mentions => mentions.size - rival_mentions.size)
+  for mention in mentions {
+    ranking = @rankings[mention.ranking]
+    for rival in ranking[..mention.place] { margins[rival] -= 1 }
+    for rival in ranking[mention.place + 1..] { margins[rival] += 1 }
+  }
+
+  margins
+}
+
+// Moves each item in turn to the place where it agrees most with the votes, and returns whether any
+// moved. Every move removes a swapped pair, so repeating this comes to an end.
+fn move_each_item(votes: Votes, edit order: List<Size>) -> Bool {
+  var has_moved = false
+  for item in 0..order.size {
+    margins = votes.margins(item)
+    from = order.find(item) else panic("the order has every item")
+    _ = order.remove(from)
+
+    // The costs are relative to putting the item first.
+    var cost = 0, current_cost = 0, best_cost = 0, best_place = 0
+    for at, rival in order {
+      cost += margins[rival]
+      if at + 1 == from { current_cost = cost }
+      if cost < best_cost { (best_cost, best_place) = (cost, at + 1) }
+    }
+
+    is_better = best_cost < current_cost
+    order.insert(if is_better { best_place } else { from }, item)
+    has_moved = has_moved or is_better
+  }
+
+  has_moved
+}
+
+// Cuts the order wherever no item below the cut has a majority over one above it, and returns the
+// ranges between the cuts. Some best order keeps these groups apart.
+fn groups(votes: Votes, order: [Size]) -> List<(Int, Int)> {
+  var ranges = List<(Int, Int)>(), start = 0, last = 0
+  for place, item in order {
+    margins = votes.margins(item)
+    last_winner = order.find_last_where(rival => margins[rival] < 0) else place
+    last = max(last, max(place, last_winner))
+    if last == place {
+      ranges.push((start, place + 1))
+      start = place + 1
+    }
+  }
+
+  ranges
+}
+
+// The best way to order some of a group's members: who leads, and the sum of the margins.
+data Plan { leader: Size, agreement: Int }
+
+// Puts a small group in its best order, by finding that of each subset from the smaller ones.
+fn solve_exactly(votes: Votes, edit group: [Size]) {
+  require group.size <= largest_exact_group
+
+  members = copy group
+  margins = members.map(member => {
+    row = votes.margins(member)
+    members.map(rival => row[rival])
+  })
+
+  // A subset has a bit for each member.
+  var plans = List.filled(1 << members.size, Plan { leader: 0, agreement: 0 })
+  for subset in 1..plans.size {
+    plans[subset].agreement = Int.min_value()
+    for leader, row in margins {
+      if ((subset >> leader) & 1) == 0 { continue }
+      var agreement = plans[subset - (1 << leader)].agreement
+      for rival, margin in row { agreement += margin * ((subset >> rival) & 1) }
+      if agreement > plans[subset].agreement { plans[subset] = Plan { leader, agreement } }
+    }
+  }
+
+  var left = plans.size - 1
+  for edit item in group {
+    leader = plans[left].leader
+    item = members[leader]
+    left -= 1 << leader
+  }
+}
