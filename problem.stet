@@ -3,6 +3,7 @@ pub type Problem =
   | repeated_item(Size)  // The item at this index is also earlier in its list.
   | unknown_item(Size)   // The item at this index of a ranking isn't one of the model's.
   | bad_noise(F64)
+  | bad_strength(Size)  // The index of the strength.
   | bad_random_number(F64)
   | unreachable_swaps(F64, F64)  // The number that was asked for, and the most that noise can give.
   | bad_ranking(Size, Problem)   // What's wrong with the observed ranking at this index.
@@ -14,6 +15,7 @@ Problem is Shown {
       :repeated_item(index) => "the item at index {index} is a repeat"
       :unknown_item(index) => "the item at index {index} isn't one of the model's"
       :bad_noise(noise) => "the noise must be from 0 to 1, but it's {noise}"
+      :bad_strength(index) => "the strength at index {index} must be finite and more than 0"
       :bad_random_number(number) =>
         "a random number must be at least 0 and less than 1, but one was {number}"
       :unreachable_swaps(wanted, most) =>

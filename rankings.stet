@@ -11,10 +11,12 @@ pub module
 
 import ./mallows/model as mallows
 import ./problem
+import ./strengths/model as strengths
 import ./mallows/noise
 
 pub type Noise = noise.Noise
 
 pub type Mallows<Item: Key + Copy + Owned> = mallows.Mallows<Item>
 pub type MallowsFit<Item: Key + Copy + Owned> = mallows.MallowsFit<Item>
+pub type PlackettLuce<Item: Key + Copy + Owned> = strengths.PlackettLuce<Item>
 pub type Problem = problem.Problem

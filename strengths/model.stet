@@ -1,0 +1,98 @@
+import ../catalog { Catalog }
+import ../problem { Problem }
+import ../uniform
+import ./race
+import ./total { Total }
+
+// Rankings from a strength for each item. Each place goes to one of the items that are left, with a
+// chance in proportion to its strength. Only the ratios of the strengths matter.
+pub type PlackettLuce<Item: Key + Copy + Owned> { catalog: Catalog<Item>, logs: List<F64> }
+  where logs.size == catalog.items.size
+
+// Each strength is finite and more than 0.
+pub fn PlackettLuce.new(strengths: [(Item, F64)]) -> PlackettLuce<Item> fails Problem {
+  claim if succeeds { result.items() == strengths.map(((item, _)) => item) }
+
+  PlackettLuce<Item>.from_log_strengths(strengths.map(((item, strength)) => (item, strength.ln())))
+}
+
+// Takes the natural logarithms of the strengths, which may be any finite numbers. This suits the
+// scores from a classifier, and strengths that are too far apart for floats.
+pub fn PlackettLuce.from_log_strengths(logs: [(Item, F64)]) -> PlackettLuce<Item> fails Problem {
+  claim if succeeds { result.items() == logs.map(((item, _)) => item) }
+
+  if logs.find_where(((_, log)) => not log.is_finite()) is some(index) { fail :bad_strength(index) }
+  PlackettLuce {
+    catalog: Catalog.new(logs.map(((item, _)) => item)),
+    logs: logs.map(((_, log)) => log),
+  }
+}
+
+// Returns the items in the order that they were given.
+pub fn PlackettLuce.items(self) -> [Item] { @catalog.items }
+
+// Returns each item with its log strength, as `from_log_strengths` takes them.
+pub fn PlackettLuce.log_strengths(self) -> List<(Item, F64)> {
+  List.filled_by(@logs.size, position => (@items()[position], @logs[position]))
+}
+
+// Draws a ranking of all the items, best first. It calls `random` once for each item, for a number
+// that's at least 0 and less than 1.
+pub fn PlackettLuce.draw(self, random: fn() -> F64) -> List<Item> fails Problem {
+  claim if succeeds {
+    result.size == @items().size and result.all_distinct(item => item)
+  }
+
+  claim if succeeds {
+    every item in result { @items().has(item) }
+  }
+
+  @draw_top(@items().size, random)
+}
+
+// Draws just the first `count` places, or all of them if there are fewer. It takes as many numbers
+// as `draw`, and returns the places that `draw` would begin with.
+pub fn PlackettLuce.draw_top(self, count: Size, random: fn() -> F64) -> List<Item> fails Problem {
+  claim if succeeds { result.size == min(count, @items().size) }
+  claim if succeeds { result.all_distinct(item => item) }
+  claim if succeeds {
+    every item in result { @items().has(item) }
+  }
+
+  @catalog.items_at(race.first_to_finish(@logs, uniform.collect(@logs.size, random), count))
+}
+
+// Returns the probability that a draw begins with this ranking. For a long one that's often too
+// small for a float and rounds to 0, so use `log_probability`.
+pub fn PlackettLuce.probability(self, ranking: [Item]) -> F64 fails Problem {
+  @log_probability(ranking).exp()
+}
+
+// Returns the probability's natural logarithm.
+pub fn PlackettLuce.log_probability(self, ranking: [Item]) -> F64 fails Problem {
+  positions = @catalog.positions_of(ranking)
+  var is_listed = List.filled(@logs.size, false)
+  for position in positions { is_listed[position] = true }
+
+  // Working up from the bottom only adds strengths. Taking each winner's off the total would lose
+  // the weak items to rounding.
+  var rivals = Total {}, log_probability = 0.0
+  for position, log in @logs {
+    if not is_listed[position] { rivals.add(log) }
+  }
+
+  for position in reverse positions {
+    rivals.add(@logs[position])
+    log_probability += rivals.log_share(@logs[position])
+  }
+
+  log_probability
+}
+
+// Returns each item with its strength, scaled so that they add up to 1. That's its chance of coming
+// first, which rounds to 0 if it's too small for a float.
+pub fn PlackettLuce.strengths(self) -> List<(Item, F64)> {
+  var total = Total {}
+  for log in @logs { total.add(log) }
+  @log_strengths().map(((item, log)) => (item, total.log_share(log).exp()))
+}
