@@ -1,0 +1,134 @@
+// Finds items that never lost to any item outside their group. Making all of them stronger always
+// makes the rankings likelier, so strengths have a finite estimate only if the smallest such group
+// is everyone (Ford's condition).
+
+// Returns the smallest unbeaten group. The rankings are of the numbers below `size`.
+pub fn smallest_group(size: Size, rankings: [List<Size>]) -> List<Size> {
+  proved require are_rankings(size, rankings)
+  claim result.all_distinct(item => item) and every item in result { item < size }
+  claim every ranking in rankings { is_unbeaten_in(ranking, result) }
+  claim every item in 0..size {
+    if always_wins(item, rankings) { result == [item] }
+  }
+
+  // An unbeaten group of n items fills the first n places of every ranking, so it has any item that
+  // ever came that high. Adding those items makes it larger, which may call for more.
+  best = best_places(size, rankings)
+  var depth = 1
+  loop {
+    invariant 1 <= depth <= size + 1
+    invariant every item in 0..size {
+      if always_wins(item, rankings) { depth == 1 }
+    }
+
+    decreases size + 1 - depth
+
+    group = items_above(best, depth)
+    prove every item in 0..size {
+      if always_wins(item, rankings) { group == [item] }
+    } by {
+      prove if always_wins(item, rankings) {
+        group.has(item) and every member in group { member == item }
+      }
+
+      prove if always_wins(item, rankings) and group.size > 1 { group[0] != group[1] }
+    }
+
+    if group.size <= depth {
+      prove every ranking in rankings { is_unbeaten_in(ranking, group) } by {
+        leaders_are_unbeaten(ranking, group, depth)
+      }
+
+      return group
+    }
+
+    depth = group.size
+  }
+}
+
+// Returns each item's best place, or none if it's never listed.
+fn best_places(size: Size, rankings: [List<Size>]) -> List<Size?> {
+  proved require are_rankings(size, rankings)
+  claim result.size == size and is_real(result, rankings)
+  claim every ranking in rankings { covers(result, ranking) }
+
+  var best = List<Size?>.filled(size, none)
+  for index, ranking in rankings {
+    invariant best.size == size and is_real(best, rankings)
+    invariant every done in rankings[..index] { covers(best, done) }
+
+    for place, item in ranking {
+      invariant best.size == size and is_real(best, rankings)
+      invariant every done in rankings[..index] { covers(best, done) }
+      invariant covers(best, ranking[..place])
+
+      best[item] = min(place, best[item] else place)
+    }
+  }
+
+  best
+}
+
+fn items_above(best: [Size?], depth: Size) -> List<Size> {
+  claim result.all_distinct(item => item) and result.size <= best.size
+  claim every item in result { item < best.size }
+  claim every item, best_place in best {
+    result.has(item) == (best_place is some(place) and place < depth)
+  }
+
+  var items = List<Size>()
+  for item, best_place in best {
+    invariant items.all_distinct(each => each) and items.size <= item
+    invariant every each in items { each < item }
+    invariant every each in 0..item {
+      items.has(each) == (best[each] is some(place) and place < depth)
+    }
+
+    if best_place is some(place) and place < depth { items.push(item) }
+  }
+
+  items
+}
+
+pub spec fn are_rankings(size: Int, rankings: [List<Size>]) -> Bool {
+  every ranking in rankings {
+    ranking.all_distinct(item => item) and every item in ranking { item < size }
+  }
+}
+
+// Whether an outsider is only ever listed once the whole group has been.
+pub spec fn is_unbeaten_in(ranking: [Size], group: [Size]) -> Bool {
+  every place, item in ranking {
+    group.has(item) or every member in group { ranking[..place].has(member) }
+  }
+}
+
+// Whether the item leads every ranking that isn't empty, and there is one.
+pub spec fn always_wins(item: Int, rankings: [List<Size>]) -> Bool {
+  (any ranking in rankings { ranking.size > 0 })
+    and every ranking in rankings { ranking.size == 0 or ranking[0] == item }
+}
+
+// Whether each item really came in its best place.
+spec fn is_real(best: [Size?], rankings: [List<Size>]) -> Bool {
+  every item, best_place in best {
+    if best_place is some(place) {
+      any ranking in rankings { place < ranking.size and ranking[place] == item }
+    }
+  }
+}
+
+// Whether no item of the ranking is above its best place.
+spec fn covers(best: [Size?], ranking: [Size]) -> Bool {
+  every place, item in ranking {
+    item < best.size and best[item] is some(top) and top <= place
+  }
+}
+
+proof fn leaders_are_unbeaten(ranking: [Size], group: [Size], depth: Int) {
+  require ranking.all_distinct(item => item), group.size <= depth
+  require every place, item in ranking { place >= depth or group.has(item) }
+  claim is_unbeaten_in(ranking, group)
+
+  if ranking.size > depth { pigeonhole(ranking[..depth], item => item, group) }
+}
