@@ -1,4 +1,4 @@
-// Why a call refused its input.
+// Why a call failed.
 pub type Problem =
   | repeated_item(Size)  // The item at this index is also earlier in its list.
   | unknown_item(Size)   // The item at this index of a ranking isn't one of the model's.
@@ -8,6 +8,7 @@ pub type Problem =
   | unreachable_swaps(F64, F64)  // The number that was asked for, and the most that noise can give.
   | bad_ranking(Size, Problem)   // What's wrong with the observed ranking at this index.
   | no_rankings
+  | not_converged
 
 Problem is Shown {
   fn text(self) -> Text {
@@ -22,6 +23,7 @@ Problem is Shown {
         "the mean number of swapped pairs must be from 0 to {most}, but it's {wanted}"
       :bad_ranking(index, problem) => "in the ranking at index {index}, {problem}"
       :no_rankings => "fitting needs at least one ranking that isn't empty"
+      :not_converged => "the search for the likeliest strengths didn't settle"
     }
   }
 }

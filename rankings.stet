@@ -19,4 +19,6 @@ pub type Noise = noise.Noise
 pub type Mallows<Item: Key + Copy + Owned> = mallows.Mallows<Item>
 pub type MallowsFit<Item: Key + Copy + Owned> = mallows.MallowsFit<Item>
 pub type PlackettLuce<Item: Key + Copy + Owned> = strengths.PlackettLuce<Item>
+pub type StrengthFit<Item: Key + Copy + Owned> = strengths.StrengthFit<Item>
+pub type Unbeaten<Item: Key + Copy + Owned> = strengths.Unbeaten<Item>
 pub type Problem = problem.Problem

@@ -1,8 +1,11 @@
 import ../catalog { Catalog }
 import ../problem { Problem }
 import ../uniform
+import ./likelihood { Observation }
+import ./maximize
 import ./race
 import ./total { Total }
+import ./unbeaten
 
 // Rankings from a strength for each item. Each place goes to one of the items that are left, with a
 // chance in proportion to its strength. Only the ratios of the strengths matter.
@@ -95,4 +98,71 @@ pub fn PlackettLuce.strengths(self) -> List<(Item, F64)> {
   var total = Total {}
   for log in @logs { total.add(log) }
   @log_strengths().map(((item, log)) => (item, total.log_share(log).exp()))
+}
+
+// What `PlackettLuce.fit` found.
+pub type StrengthFit<Item: Key + Copy + Owned> =
+  | finite(PlackettLuce<Item>)
+  | no_finite_estimate(Unbeaten<Item>)
+
+// A warning that no ranking put any of the `others` above any of the `winners`. The stronger the
+// winners are made, the better they fit, without end.
+pub data Unbeaten<Item: Key + Copy + Owned> { winners: List<Item>, others: List<Item> }
+
+Unbeaten<Item: Key + Copy + Owned + Shown> is Shown {
+  fn text(self) -> Text {
+    // The smaller side is the one that a reader will want to look into.
+    finding = if @winners.size <= @others.size {
+      "no other item was ever ranked above {@winners}"
+    } else {
+      "no other item was ever ranked below {@others}"
+    }
+
+    "the strengths have no finite estimate, since {finding}"
+  }
+}
+
+// Finds the strengths that make the observed rankings likeliest, or warns that no finite ones do.
+// The rankings may be full or top-only.
+pub fn PlackettLuce.fit(items: [Item], rankings: [List<Item>]) -> StrengthFit<Item> fails Problem {
+  // An item that leads every ranking is always named.
+  claim if succeeds and items.size > 1 {
+    every item in items {
+      if rankings.all(ranking => ranking.size == 0 or ranking[0] == item) {
+        result is :no_finite_estimate(warning) and warning.winners == [item]
+      }
+    }
+  }
+
+  // A warning is never a false alarm.
+  claim if succeeds and result is :no_finite_estimate(warning) {
+    warning.winners.size < items.size and every ranking in rankings {
+      every place, item in ranking {
+        warning.winners.has(item)
+          or every winner in warning.winners { ranking[..place].has(winner) }
+      }
+    }
+  }
+
+  catalog = Catalog.new(items)
+  observed = catalog.observations(rankings)
+  group = unbeaten.smallest_group(items.size, observed)
+  if group.size < items.size {
+    winners = catalog.items_at(group)
+    is_winner = Set.of(winners)
+    return :no_finite_estimate(Unbeaten {
+      winners,
+      others: items.filter(item => not is_winner.has(item)),
+    })
+  }
+
+  :finite(likeliest(items, observed.map(ranking => Observation { ranking, weight: 1.0 })))
+}
+
+fn likeliest<Item: Key + Copy + Owned>(
+  items: [Item],
+  observations: [Observation],
+) -> PlackettLuce<Item> fails Problem {
+  logs = maximize.likeliest_logs(items.size, observations)
+  PlackettLuce<Item>.from_log_strengths(List.filled_by(items.size, at => (items[at], logs[at])))
 }

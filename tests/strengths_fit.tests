@@ -1,0 +1,96 @@
+import math
+import random
+import rankings { PlackettLuce }
+import ./helpers { Sketch, numbers_below, rankings_from }
+
+fn fitted(size: Size, rankings: [List<Int>]) -> PlackettLuce<Int> {
+  :finite(model) = PlackettLuce.fit(numbers_below(size), rankings) else panic("nobody is unbeaten")
+  model
+}
+
+fn expect_strengths(model: PlackettLuce<Int>, expected: [F64], tolerance: F64) {
+  expect model.items().size == expected.size
+  for (item, strength) in model.strengths() { expect strength.is_near(expected[item], tolerance) }
+}
+
+// At the maximum, and only there, each item is expected to win as many places as it did.
+fn expect_likeliest(model: PlackettLuce<Int>, rankings: [List<Int>]) {
+  logs = model.log_strengths().map(((_, log)) => log)
+  var surplus = List.filled(logs.size, 0.0)
+  for ranking in rankings {
+    var left = numbers_below(logs.size)
+    for winner in ranking {
+      top = left.map(item => logs[item]).max() else panic("the winner is left")
+      total = math.sum_of(left, item => (logs[item] - top).exp())
+      for item in left { surplus[item] -= (logs[item] - top).exp() / total }
+      surplus[winner] += 1.0
+      left.retain(item => item != winner)
+    }
+  }
+
+  for amount in surplus { expect amount.is_near(0.0, 1e-7) }
+}
+
+test "with only first places, the strengths are the shares of the wins" {
+  expect_strengths(fitted(3, [[0], [1], [1], [2], [1], []]), [0.2, 0.6, 0.2], 1e-9)
+  expect_strengths(fitted(1, [[0]]), [1.0], 0.0)
+}
+
+test "a single loss is enough for a finite estimate" {
+  rankings = List<List<Int>>.filled(9999, [0, 1]) + [[1, 0]]
+  expect_strengths(fitted(2, rankings), [0.9999, 0.0001], 1e-9)
+}
+
+test "an unbeaten item gets a warning" {
+  fit = PlackettLuce<Text>.fit(["a", "b", "c"], [["b", "a", "c"], ["b", "c"]])
+  :no_finite_estimate(warning) = fit else panic("b never lost")
+  expect warning.winners == ["b"] and warning.others == ["a", "c"]
+  expect "{warning}".ends_with(
+    `no finite estimate, since no other item was ever ranked above ["b"]`
+  )
+}
+
+test "a group that only loses to its own members gets a warning" {
+  fit = PlackettLuce.fit([1, 2, 3, 4], [[1, 2, 3, 4], [2, 1, 4, 3]])
+  expect fit is :no_finite_estimate(warning) and warning.winners == [1, 2]
+}
+
+test "an item that never wins gets a warning" {
+  :no_finite_estimate(warning) =
+    PlackettLuce.fit([1, 2, 3], [[1], [3, 1]]) else panic("2 never won")
+  expect "{warning}".ends_with("no other item was ever ranked below [2]")
+}
+
+test "a finite fit is the likeliest" (first: Sketch, rest: List<Sketch>) {
+  for size in [2, 3, 6] {
+    rankings = rankings_from(size, first, rest)
+    if PlackettLuce.fit(numbers_below(size), rankings) is :finite(model) {
+      expect_likeliest(model, rankings)
+    }
+  }
+}
+
+// Each item loses to the next just once, so each is far stronger than the next.
+test "rankings that almost always agree are fitted" {
+  rankings = List.filled_by(39, at => {
+    var order = numbers_below(40)
+    order.swap(at, at + 1)
+    order
+  })
+
+  expect_likeliest(fitted(40, rankings), rankings)
+}
+
+test "fitting recovers the strengths of drawn rankings" {
+  truth = PlackettLuce.new([(0, 0.1), (1, 0.4), (2, 0.05), (3, 0.25), (4, 0.2)])
+  count = each(2, 5)
+  var rng = random.new(4)
+  rankings = List.filled_by(4000, _ => truth.draw_top(count, () => rng.float()))
+  expect_strengths(fitted(5, rankings), [0.1, 0.4, 0.05, 0.25, 0.2], 0.015)
+}
+
+test "bad input is refused" {
+  expect PlackettLuce.fit([1, 1], [[1]]) fails :repeated_item(1)
+  expect PlackettLuce.fit([1, 2], [[1], [3]]) fails :bad_ranking(1, :unknown_item(0))
+  expect PlackettLuce.fit([1, 2], [[]]) fails :no_rankings
+}
