@@ -8,6 +8,7 @@ pub type Problem =
   | unreachable_swaps(F64, F64)  // The number that was asked for, and the most that noise can give.
   | bad_ranking(Size, Problem)   // What's wrong with the observed ranking at this index.
   | no_rankings
+  | bad_extra_wins(F64)
   | not_converged
 
 Problem is Shown {
@@ -23,6 +24,7 @@ Problem is Shown {
         "the mean number of swapped pairs must be from 0 to {most}, but it's {wanted}"
       :bad_ranking(index, problem) => "in the ranking at index {index}, {problem}"
       :no_rankings => "fitting needs at least one ranking that isn't empty"
+      :bad_extra_wins(wins) => "the extra wins must be finite and more than 0, but they're {wins}"
       :not_converged => "the search for the likeliest strengths didn't settle"
     }
   }

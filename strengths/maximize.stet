@@ -1,5 +1,6 @@
 // Finds the likeliest log strengths by Newton's method. The usual fixed-point iteration (Hunter's
-// MM) is shorter, but it crawls when the rankings mostly agree, which is the common case here.
+// MM) isn't enough alone, since it crawls when the rankings mostly agree, which is the common case
+// here.
 
 import math
 import ../problem { Problem }
@@ -8,6 +9,10 @@ import ./likelihood { Likelihood, Observation }
 // The search ends once a step gains less log likelihood than this, for each place that's observed.
 // That's about a hundred times what rounding loses.
 const negligible_gain = 1e-14
+
+// This much curvature is added for each of an average item's wins. Without it, a direction that's
+// almost flat would turn the rounding in the gradient into a huge step.
+const least_curvature = 1e-13
 
 // Hard inputs take a few dozen steps, so reaching this would mean that rounding has stalled it.
 const max_steps = 1000
@@ -21,28 +26,36 @@ pub fn likeliest_logs(size: Size, observations: [Observation]) -> List<F64> fail
     for item in observation.ranking { wins[item] += observation.weight }
   }
 
-  // One fixed-point step from equal strengths is a good start.
-  even_wins = Likelihood.new(List.filled(size, 0.0), observations).expected_wins()
-  var logs = List.filled_by(size, item => wins[item].ln() - even_wins[item].ln())
-  var likelihood = Likelihood.new(logs, observations)
+  least_gain = negligible_gain * math.sum(wins)
+  var logs = fixed_point_step(List.filled(size, 0.0), observations, wins)
   for _ in 0..max_steps {
+    likelihood = Likelihood.new(logs, observations)
     step = newton_step(likelihood, wins)
     if not step.spread.is_finite() { break }
-    if step.slope <= negligible_gain * math.sum(wins) {
-      return if step.is_safe(1.0) { moved(logs, step.direction, 1.0) } else { logs }
-    }
 
-    var scale = 1.0, next = Likelihood.new(moved(logs, step.direction, scale), observations)
-    while not (step.is_safe(scale) or next.log >= likelihood.log + 0.25 * scale * step.slope) {
+    // Halve the step until it gains a fair part of what its slope promises.
+    var scale = 1.0
+    while not step.is_safe(scale) {
+      gain = Likelihood.new(moved(logs, step.direction, scale), observations).log - likelihood.log
+      if gain >= 0.25 * scale * step.slope - least_gain { break }
       scale /= 2.0
-      next = Likelihood.new(moved(logs, step.direction, scale), observations)
     }
 
-    logs = moved(logs, step.direction, scale)
-    likelihood = next
+    logs = fixed_point_step(moved(logs, step.direction, scale), observations, wins)
+    if step.slope <= least_gain { return logs }
   }
 
   fail :not_converged
+}
+
+// Scales each strength by its wins over its expected wins, which never lowers the likelihood. This
+// settles the items whose wins are too slight for a Newton step to notice.
+fn fixed_point_step(logs: [F64], observations: [Observation], wins: [F64]) -> List<F64> {
+  expected = Likelihood.new(logs, observations).expected_wins()
+  List.filled_by(logs.size, item => {
+    has_underflowed = expected[item] <= 0.0
+    if has_underflowed { logs[item] } else { logs[item] + (wins[item].ln() - expected[item].ln()) }
+  })
 }
 
 data Step {
@@ -65,14 +78,16 @@ fn newton_step(likelihood: Likelihood, wins: [F64]) -> Step {
   surplus = moved(wins, expected, -1.0)
   gradient = moved(surplus, wins, -math.sum(surplus) / math.sum(wins))
 
-  scales = moved(wins, expected, 1.0)
+  damping = least_curvature * math.sum(wins) / F64(wins.size)
+  scales = List.filled_by(wins.size, item => wins[item] + expected[item] + damping)
   var direction = List.filled(wins.size, 0.0), residual = copy gradient
   var search = divided(residual, scales), error = math.dot(residual, search)
   small_error = error * 1e-6
   for _ in 0..2 * wins.size {
     if error <= small_error { break }
     payouts = likelihood.expected_payouts(search)
-    curved = List.filled_by(wins.size, item => expected[item] * search[item] - payouts[item])
+    curved =
+      List.filled_by(wins.size, item => (expected[item] + damping) * search[item] - payouts[item])
     curvature = math.dot(search, curved)
     if curvature <= 0.0 {
       // It's too flat to measure. The scales bound the curvature, so one whole step is safe.

@@ -123,7 +123,7 @@ Unbeaten<Item: Key + Copy + Owned + Shown> is Shown {
 }
 
 // Finds the strengths that make the observed rankings likeliest, or warns that no finite ones do.
-// The rankings may be full or top-only.
+// The rankings may be full or top-only. After a warning, `fit_smoothed` can still give a model.
 pub fn PlackettLuce.fit(items: [Item], rankings: [List<Item>]) -> StrengthFit<Item> fails Problem {
   // An item that leads every ranking is always named.
   claim if succeeds and items.size > 1 {
@@ -157,6 +157,26 @@ pub fn PlackettLuce.fit(items: [Item], rankings: [List<Item>]) -> StrengthFit<It
   }
 
   :finite(likeliest(items, observed.map(ranking => Observation { ranking, weight: 1.0 })))
+}
+
+// Fits strengths that are always finite, by crediting every item with some `extra_wins`, as if that
+// many more top-only rankings listed it alone. It may be a fraction. More pulls the strengths
+// closer together, and the size of an unbeaten item's lead depends on it.
+pub fn PlackettLuce.fit_smoothed(
+  items: [Item],
+  rankings: [List<Item>],
+  extra_wins: F64,
+) -> PlackettLuce<Item> fails Problem {
+  if not (extra_wins.is_finite() and extra_wins > 0.0) { fail :bad_extra_wins(extra_wins) }
+
+  // Only the ratio of the weights matters, and keeping them at most 1 stops their sums overflowing.
+  unit = max(extra_wins, 1.0)
+  observed = Catalog.new(items)
+    .observations(rankings)
+    .map(ranking => Observation { ranking, weight: 1.0 / unit })
+  imagined =
+    List.filled_by(items.size, item => Observation { ranking: [item], weight: extra_wins / unit })
+  likeliest(items, observed + imagined)
 }
 
 fn likeliest<Item: Key + Copy + Owned>(

@@ -89,7 +89,52 @@ test "fitting recovers the strengths of drawn rankings" {
   expect_strengths(fitted(5, rankings), [0.1, 0.4, 0.05, 0.25, 0.2], 0.015)
 }
 
+test "smoothing gives unbeaten and unlisted items finite strengths" {
+  model = PlackettLuce.fit_smoothed([0, 1, 2], [[0], [0]], 0.5)
+  expect_strengths(model, [2.5 / 3.5, 0.5 / 3.5, 0.5 / 3.5], 1e-9)
+}
+
+test "an extra win counts as one more ranking of each item alone" (
+  first: Sketch,
+  rest: List<Sketch>,
+) {
+  rankings = rankings_from(6, first, rest)
+  model = PlackettLuce.fit_smoothed(numbers_below(6), rankings, 1.0)
+  expect_likeliest(model, rankings + numbers_below(6).map(item => [item].list()))
+}
+
+fn expect_slight_smoothing_is_likeliest(first: Sketch, rest: [Sketch]) {
+  for size in [2, 6, 20] {
+    rankings = rankings_from(size, first, rest)
+    for extra_wins in [1e-10, 1e-20, 1e-300, 5e-324] {
+      expect_likeliest(
+        PlackettLuce.fit_smoothed(numbers_below(size), rankings, extra_wins),
+        rankings,
+      )
+    }
+  }
+}
+
+test "the slightest smoothing still gives the likeliest strengths" (
+  first: Sketch,
+  rest: [Sketch; 2],
+) {
+  expect_slight_smoothing_is_likeliest(first, rest)
+}
+
+// A generated test found that these once stopped a step short.
+test "slight smoothing of three short rankings" {
+  rest = [Sketch { seed: 113, length: 98 }, Sketch { seed: 14, length: 81 }]
+  expect_slight_smoothing_is_likeliest(Sketch { seed: 226, length: 6 }, rest)
+}
+
+test "overwhelming smoothing gives equal strengths" {
+  expect_strengths(PlackettLuce.fit_smoothed([0, 1], [[0, 1]], F64.max_value()), [0.5, 0.5], 1e-9)
+}
+
 test "bad input is refused" {
+  extra_wins = each(0.0, -1.0, F64.infinity(), F64.nan())
+  expect PlackettLuce.fit_smoothed([1, 2], [[1]], extra_wins) fails :bad_extra_wins(_)
   expect PlackettLuce.fit([1, 1], [[1]]) fails :repeated_item(1)
   expect PlackettLuce.fit([1, 2], [[1], [3]]) fails :bad_ranking(1, :unknown_item(0))
   expect PlackettLuce.fit([1, 2], [[]]) fails :no_rankings
