@@ -76,6 +76,8 @@ fn join_pool(edit pool: Total, item: Size, log_strength: F64) -> Split {
   Split { item, share, rest }
 }
 
+pub fn Likelihood.strongest_first(self) -> List<Size> { @tails.map(split => split.item) }
+
 // Returns how many contests each item is expected to win.
 pub fn Likelihood.expected_wins(self) -> List<F64> {
   @expected_payouts(List.filled(@tails.size, 1.0))

@@ -4,15 +4,12 @@
 
 import math
 import ../problem { Problem }
+import ./curvature { Curvature, moved }
 import ./likelihood { Likelihood, Observation }
 
 // The search ends once a step gains less log likelihood than this, for each place that's observed.
 // That's about a hundred times what rounding loses.
 const negligible_gain = 1e-14
-
-// This much curvature is added for each of an average item's wins. Without it, a direction that's
-// almost flat would turn the rounding in the gradient into a huge step.
-const least_curvature = 1e-13
 
 // Hard inputs take a few dozen steps, so reaching this would mean that rounding has stalled it.
 const max_steps = 1000
@@ -68,8 +65,6 @@ data Step {
 // matters near the top, where rounding hides the gain.
 fn Step.is_safe(self, scale: F64) -> Bool { scale * @spread <= 1.0 }
 
-// Solves curvature × direction = gradient roughly, by conjugate gradients. That only multiplies by
-// the curvature, whose whole matrix wouldn't fit in memory for a long list.
 fn newton_step(likelihood: Likelihood, wins: [F64]) -> Step {
   expected = likelihood.expected_wins()
 
@@ -78,39 +73,7 @@ fn newton_step(likelihood: Likelihood, wins: [F64]) -> Step {
   surplus = moved(wins, expected, -1.0)
   gradient = moved(surplus, wins, -math.sum(surplus) / math.sum(wins))
 
-  damping = least_curvature * math.sum(wins) / F64(wins.size)
-  scales = List.filled_by(wins.size, item => wins[item] + expected[item] + damping)
-  var direction = List.filled(wins.size, 0.0), residual = copy gradient
-  var search = divided(residual, scales), error = math.dot(residual, search)
-  small_error = error * 1e-6
-  for _ in 0..2 * wins.size {
-    if error <= small_error { break }
-    payouts = likelihood.expected_payouts(search)
-    curved =
-      List.filled_by(wins.size, item => (expected[item] + damping) * search[item] - payouts[item])
-    curvature = math.dot(search, curved)
-    if curvature <= 0.0 {
-      // It's too flat to measure. The scales bound the curvature, so one whole step is safe.
-      direction = moved(direction, search, 1.0)
-      break
-    }
-
-    direction = moved(direction, search, error / curvature)
-    residual = moved(residual, curved, -error / curvature)
-    scaled = divided(residual, scales)
-    next_error = math.dot(residual, scaled)
-    search = moved(scaled, search, next_error / error)
-    error = next_error
-  }
-
+  direction = Curvature.new(likelihood, wins, expected).solve(gradient)
   spread = (direction.max() else 0.0) - (direction.min() else 0.0)
   Step { slope: math.dot(gradient, direction), spread, direction }
-}
-
-fn moved(start: [F64], direction: [F64], scale: F64) -> List<F64> {
-  List.filled_by(start.size, at => start[at] + scale * direction[at])
-}
-
-fn divided(values: [F64], divisors: [F64]) -> List<F64> {
-  List.filled_by(values.size, at => values[at] / divisors[at])
 }

@@ -161,7 +161,8 @@ pub fn PlackettLuce.fit(items: [Item], rankings: [List<Item>]) -> StrengthFit<It
 
 // Fits strengths that are always finite, by crediting every item with some `extra_wins`, as if that
 // many more top-only rankings listed it alone. It may be a fraction. More pulls the strengths
-// closer together, and the size of an unbeaten item's lead depends on it.
+// closer together, and the size of an unbeaten item's lead depends on it. That lead stops growing
+// once the likelihood is within rounding of its maximum, however small the fraction is.
 pub fn PlackettLuce.fit_smoothed(
   items: [Item],
   rankings: [List<Item>],

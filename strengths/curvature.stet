@@ -1,0 +1,94 @@
+// The second derivatives of the log likelihood, negated. The matrix wouldn't fit in memory for a
+// long list, so this only multiplies by it, and solves with it by conjugate gradients.
+
+import math
+import ./likelihood { Likelihood }
+
+// This much curvature is added for each of an average item's wins. Without it, a direction that's
+// almost flat would turn the rounding in the gradient into a huge step.
+const least_curvature = 1e-13
+
+pub type Curvature {
+  likelihood: read Likelihood,
+  // These bound the curvature from moving one item, and from widening each gap in `order`.
+  of_items: List<F64>,
+  of_gaps: List<F64>,
+  // The matrix is this diagonal less the likelihood's `expected_payouts`.
+  diagonal: List<F64>,
+  order: List<Size>,
+}
+
+pub fn Curvature.new(likelihood: Likelihood, wins: [F64], expected_wins: [F64]) -> Curvature {
+  damping = least_curvature * math.sum(wins) / F64(wins.size)
+  diagonal = expected_wins.map(expected => expected + damping)
+  order = likelihood.strongest_first()
+  var curvature = Curvature {
+    likelihood,
+    of_items: moved(diagonal, wins, 1.0),
+    of_gaps: [],
+    diagonal,
+    order,
+  }
+
+  // Widen every gap by 1. What pulls a gap shut is then the pull on all the items above it.
+  var heights = List.filled(wins.size, 0.0), pull = 0.0
+  for rank, item in order { heights[item] = F64(wins.size - 1) / 2.0 - F64(rank) }
+  pulls = curvature.times(heights)
+  for item in order {
+    pull += pulls[item]
+    curvature.of_gaps.push(max(pull, damping * F64(wins.size)))
+  }
+
+  curvature
+}
+
+fn Curvature.times(self, direction: [F64]) -> List<F64> {
+  payouts = @likelihood.expected_payouts(direction)
+  List.filled_by(direction.size, item => @diagonal[item] * direction[item] - payouts[item])
+}
+
+// Returns the direction whose product with the curvature is the gradient, to about three digits.
+pub fn Curvature.solve(self, gradient: [F64]) -> List<F64> {
+  var direction = List.filled(gradient.size, 0.0), residual = copy gradient
+  var search = @guess(residual), error = math.dot(residual, search)
+  small_error = error * 1e-6
+  for _ in 0..2 * gradient.size {
+    if error <= small_error { break }
+    curved = @times(search)
+    along_search = math.dot(search, curved)
+
+    // If it's too flat to measure, the bounds behind the guess still make half of that safe.
+    if along_search <= 0.0 { return moved(direction, search, 0.5) }
+
+    direction = moved(direction, search, error / along_search)
+    residual = moved(residual, curved, -error / along_search)
+    guess = @guess(residual)
+    next_error = math.dot(residual, guess)
+    search = moved(guess, search, next_error / error)
+    error = next_error
+  }
+
+  direction
+}
+
+// Guesses the solution, by moving each item and widening each gap as if that were the only change.
+// When rankings only swap neighbors, leaving out the gaps would take a pass for every item.
+fn Curvature.guess(self, gradient: [F64]) -> List<F64> {
+  var direction = List.filled(gradient.size, 0.0), pull = 0.0, height = 0.0
+  for rank, item in @order[..@order.size - 1] {
+    pull += gradient[item]
+    direction[item] = pull / @of_gaps[rank]
+  }
+
+  for item in reverse @order {
+    height += direction[item]
+    direction[item] = height + gradient[item] / @of_items[item]
+  }
+
+  direction
+}
+
+// Returns start + scale × direction.
+pub fn moved(start: [F64], direction: [F64], scale: F64) -> List<F64> {
+  List.filled_by(start.size, at => start[at] + scale * direction[at])
+}
