@@ -10,14 +10,13 @@
 pub module
 
 import ./mallows/model as mallows
+import ./mallows/noise
 import ./problem
 import ./strengths/model as strengths
-import ./mallows/noise
-
-pub type Noise = noise.Noise
 
 pub type Mallows<Item: Key + Copy + Owned> = mallows.Mallows<Item>
 pub type MallowsFit<Item: Key + Copy + Owned> = mallows.MallowsFit<Item>
+pub type Noise = noise.Noise
 pub type PlackettLuce<Item: Key + Copy + Owned> = strengths.PlackettLuce<Item>
 pub type StrengthFit<Item: Key + Copy + Owned> = strengths.StrengthFit<Item>
 pub type Unbeaten<Item: Key + Copy + Owned> = strengths.Unbeaten<Item>

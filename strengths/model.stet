@@ -136,12 +136,8 @@ pub fn PlackettLuce.fit(items: [Item], rankings: [List<Item>]) -> StrengthFit<It
 
   // A warning is never a false alarm.
   claim if succeeds and result is :no_finite_estimate(warning) {
-    warning.winners.size < items.size and every ranking in rankings {
-      every place, item in ranking {
-        warning.winners.has(item)
-          or every winner in warning.winners { ranking[..place].has(winner) }
-      }
-    }
+    0 < warning.winners.size < items.size
+      and every ranking in rankings { unbeaten.is_unbeaten_in(ranking, warning.winners) }
   }
 
   catalog = Catalog.new(items)
@@ -149,6 +145,10 @@ pub fn PlackettLuce.fit(items: [Item], rankings: [List<Item>]) -> StrengthFit<It
   group = unbeaten.smallest_group(items.size, observed)
   if group.size < items.size {
     winners = catalog.items_at(group)
+    prove every index, ranking in rankings { unbeaten.is_unbeaten_in(ranking, winners) } by {
+      unbeaten.naming_keeps_unbeaten(items, observed[index], group, ranking, winners)
+    }
+
     is_winner = Set.of(winners)
     return :no_finite_estimate(Unbeaten {
       winners,

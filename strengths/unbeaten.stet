@@ -7,6 +7,7 @@ pub fn smallest_group(size: Size, rankings: [List<Size>]) -> List<Size> {
   proved require are_rankings(size, rankings)
   claim result.all_distinct(item => item) and every item in result { item < size }
   claim every ranking in rankings { is_unbeaten_in(ranking, result) }
+  claim every ranking in rankings { ranking.size == 0 or result.has(ranking[0]) }
   claim every item in 0..size {
     if always_wins(item, rankings) { result == [item] }
   }
@@ -97,7 +98,7 @@ pub spec fn are_rankings(size: Int, rankings: [List<Size>]) -> Bool {
 }
 
 // Whether an outsider is only ever listed once the whole group has been.
-pub spec fn is_unbeaten_in(ranking: [Size], group: [Size]) -> Bool {
+pub spec fn is_unbeaten_in<Item: Exact>(ranking: [Item], group: [Item]) -> Bool {
   every place, item in ranking {
     group.has(item) or every member in group { ranking[..place].has(member) }
   }
@@ -131,4 +132,29 @@ proof fn leaders_are_unbeaten(ranking: [Size], group: [Size], depth: Int) {
   claim is_unbeaten_in(ranking, group)
 
   if ranking.size > depth { pigeonhole(ranking[..depth], item => item, group) }
+}
+
+// A group that's unbeaten by number is unbeaten by name.
+pub proof fn naming_keeps_unbeaten<Item: Exact>(
+  names: [Item],
+  ranking: [Size],
+  group: [Size],
+  named_ranking: [Item],
+  named_group: [Item],
+) {
+  require is_unbeaten_in(ranking, group)
+  require named_ranking.size == ranking.size, named_group.size == group.size
+  require every at, item in ranking { item < names.size and named_ranking[at] == names[item] }
+  require every at, item in group { item < names.size and named_group[at] == names[item] }
+  claim is_unbeaten_in(named_ranking, named_group)
+
+  prove every place, item in ranking {
+    if group.has(item) { named_group.has(named_ranking[place]) }
+  }
+
+  prove every place in 0..ranking.size {
+    every at, member in group {
+      if ranking[..place].has(member) { named_ranking[..place].has(named_group[at]) }
+    }
+  }
 }
