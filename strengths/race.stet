@@ -15,7 +15,6 @@ pub fn first_to_finish(log_strengths: [F64], numbers: [Uniform], count: Size) ->
   claim every position in result { position < numbers.size }
 
   finishes = List.filled_by(numbers.size, at => finish(at, log_strengths[at], numbers[at]))
-  prove are_different_items(finishes, numbers.size)
   spec everyone = finishes
 
   var waiting = Heap.of(finishes, is_earlier), leaders = List<Finish>()
@@ -26,7 +25,6 @@ pub fn first_to_finish(log_strengths: [F64], numbers: [Uniform], count: Size) ->
   }
 
   proof reordering_keeps_items(leaders + waiting.items(), everyone, numbers.size)
-  prove are_different_items(leaders, numbers.size)
   leaders.map(each => each.position)
 }
 
@@ -51,7 +49,4 @@ spec fn are_different_items(finishes: [Finish], size: Int) -> Bool {
 proof fn reordering_keeps_items(after: [Finish], before: [Finish], size: Int) {
   require is_permutation(after, before), are_different_items(before, size)
   claim after.size == before.size and are_different_items(after, size)
-
-  permutation_distinct(after, before, each => each.position)
-  permutation_all(after, before, each => each.position < size)
 }

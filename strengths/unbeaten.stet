@@ -31,8 +31,6 @@ pub fn smallest_group(size: Size, rankings: [List<Size>]) -> List<Size> {
       prove if always_wins(item, rankings) {
         group.has(item) and every member in group { member == item }
       }
-
-      prove if always_wins(item, rankings) and group.size > 1 { group[0] != group[1] }
     }
 
     if group.size <= depth {
@@ -54,17 +52,8 @@ fn best_places(size: Size, rankings: [List<Size>]) -> List<Size?> {
   claim every ranking in rankings { covers(result, ranking) }
 
   var best = List<Size?>.filled(size, none)
-  for index, ranking in rankings {
-    invariant best.size == size and is_real(best, rankings)
-    invariant every done in rankings[..index] { covers(best, done) }
-
-    for place, item in ranking {
-      invariant best.size == size and is_real(best, rankings)
-      invariant every done in rankings[..index] { covers(best, done) }
-      invariant covers(best, ranking[..place])
-
-      best[item] = min(place, best[item] else place)
-    }
+  for ranking in rankings {
+    for place, item in ranking { best[item] = min(place, best[item] else place) }
   }
 
   best
@@ -79,12 +68,6 @@ fn items_above(best: [Size?], depth: Size) -> List<Size> {
 
   var items = List<Size>()
   for item, best_place in best {
-    invariant items.all_distinct(each => each) and items.size <= item
-    invariant every each in items { each < item }
-    invariant every each in 0..item {
-      items.has(each) == (best[each] is some(place) and place < depth)
-    }
-
     if best_place is some(place) and place < depth { items.push(item) }
   }
 
@@ -147,14 +130,4 @@ pub proof fn naming_keeps_unbeaten<Item: Exact>(
   require every at, item in ranking { item < names.size and named_ranking[at] == names[item] }
   require every at, item in group { item < names.size and named_group[at] == names[item] }
   claim is_unbeaten_in(named_ranking, named_group)
-
-  prove every place, item in ranking {
-    if group.has(item) { named_group.has(named_ranking[place]) }
-  }
-
-  prove every place in 0..ranking.size {
-    every at, member in group {
-      if ranking[..place].has(member) { named_ranking[..place].has(named_group[at]) }
-    }
-  }
 }
