@@ -15,3 +15,18 @@
 4. Rankings are drawn as often as their probabilities say, and those add up to 1.
 5. If an unbeaten item's strength has no finite estimate, I get a warning and not a made-up number.
 6. The same random numbers give me the same ranking.
+
+## Other rules that a user would notice
+- Rule 3 compares rankings of the same length. A top-only ranking's swapped pairs include those
+  between a listed item and one that's left out, but not those between two that are left out.
+- A Mallows draw takes one random number for each place, even with zero noise. A draw from strengths
+  takes one for each item, even if it's top-only.
+- Asking for more places than there are items gives all of them.
+- A strength of 0 is refused. Leave the item out instead.
+- Fitting ignores empty rankings, and fails if there are no others.
+- Rankings that stray further from the reference than chance would are fitted with a noise of 1.
+- A fitted reference ends with the items that no ranking lists, in the order that they were given.
+  If several references fit equally well, the same input always gives the same one.
+- If several groups are unbeaten, the warning's winners are the smallest.
+- Fitted strengths are the likeliest to within rounding of the likelihood. So shrinking `extra_wins`
+  far below 1e-12 doesn't widen an unbeaten item's lead any further.
