@@ -13,6 +13,11 @@ pub fn all_rankings(size: Size, count: Size) -> List<List<Int>> {
   })
 }
 
+// Each item leads in one of these, so the majorities form a cycle through all of them.
+pub fn rotations(size: Size) -> List<List<Int>> {
+  List.filled_by(size, start => numbers_below(size).map(item => (start + item) % size))
+}
+
 // Looks at each pair in turn. An item that's left out is below all that are listed.
 pub fn plain_swapped_pairs(reference: [Int], ranking: [Int]) -> Int {
   var swaps = 0
@@ -25,6 +30,10 @@ pub fn plain_swapped_pairs(reference: [Int], ranking: [Int]) -> Int {
   }
 
   swaps
+}
+
+pub fn total_swaps(reference: [Int], rankings: [List<Int>]) -> Int {
+  rankings.sum(ranking => plain_swapped_pairs(reference, ranking))
 }
 
 // Expects each ranking to be drawn as often as its probability says, to five standard deviations.

@@ -1,7 +1,7 @@
 import math
 import random
 import rankings { Mallows }
-import ./helpers { Sketch, all_rankings, numbers_below, plain_swapped_pairs, rankings_from }
+import ./helpers { Sketch, all_rankings, numbers_below, rankings_from, rotations, total_swaps }
 
 fn log_likelihood(model: Mallows<Int>, rankings: [List<Int>]) -> F64 {
   math.sum_of(rankings, ranking => model.log_probability(ranking))
@@ -42,10 +42,6 @@ test "fitting says which ranking is bad" {
   expect Mallows.fit_noise([1, 2], [[], []]) fails :no_rankings
 }
 
-fn total_swaps(reference: [Int], rankings: [List<Int>]) -> Int {
-  rankings.sum(ranking => plain_swapped_pairs(reference, ranking))
-}
-
 test "the fitted reference follows the majority, and not the mean place" {
   // b has the best mean place, but most voters prefer a.
   rankings =
@@ -72,11 +68,6 @@ test "a long order is recovered, and known to be the best, when the votes are cl
   rankings = List.filled_by(200, _ => truth.draw(() => rng.float()))
   :likeliest(model) = Mallows.fit(numbers_below(60), rankings) else panic("it's exact")
   expect model.reference() == truth.reference() and model.noise.is_near(0.5, 0.02)
-}
-
-// Each item leads in one of these, so the majorities form a cycle through all of them.
-fn rotations(size: Size) -> List<List<Int>> {
-  List.filled_by(size, start => numbers_below(size).map(item => (start + item) % size))
 }
 
 test "a tangle of more than 16 items is reported as approximate" {
