@@ -94,13 +94,28 @@ test "smoothing gives unbeaten and unlisted items finite strengths" {
   expect_strengths(model, [2.5 / 3.5, 0.5 / 3.5, 0.5 / 3.5], 1e-9)
 }
 
+test "with only first places, the extra wins are added to each item's own" {
+  extra = each(1e-3, 0.999, 1.0, 1.001, 2.0, 7.5, 1e3, 1e6)
+  model = PlackettLuce.fit_smoothed([0, 1, 2], [[0], [1], [0], [0]], extra)
+  expect_strengths(model, [3.0, 1.0, 0.0].map(wins => (wins + extra) / (4.0 + 3.0 * extra)), 1e-9)
+}
+
 test "an extra win counts as one more ranking of each item alone" (
   first: Sketch,
   rest: List<Sketch>,
 ) {
   rankings = rankings_from(6, first, rest)
-  model = PlackettLuce.fit_smoothed(numbers_below(6), rankings, 1.0)
-  expect_likeliest(model, rankings + numbers_below(6).map(item => [item].list()))
+  alone = numbers_below(6).map(item => [item].list())
+
+  // Repeating the real rankings makes a fraction of a win a whole number.
+  for (wins, repeats) in [(1, 1), (2, 1), (10, 1), (5, 2), (1, 3)] {
+    model = PlackettLuce.fit_smoothed(numbers_below(6), rankings, F64(wins) / F64(repeats))
+    expect_likeliest(model, repeated(rankings, repeats) + repeated(alone, wins))
+  }
+}
+
+fn repeated(rankings: [List<Int>], times: Size) -> List<List<Int>> {
+  numbers_below(times).flat_map(_ => copy rankings)
 }
 
 fn expect_slight_smoothing_is_likeliest(first: Sketch, rest: [Sketch]) {
