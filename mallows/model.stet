@@ -4,8 +4,8 @@ import ../problem { Problem }
 import ../uniform { Uniform }
 import ./consensus
 import ./noise {
-  LogNoise, Noise, log_totals, log_weight, mean_swaps, more_swaps_weigh_no_more, noise_for_swaps,
-  pick_skip,
+  LogNoise, LogTotal, Noise, log_totals, log_weight, mean_swaps, more_swaps_weigh_no_more,
+  noise_for_swaps, pick_skip,
 }
 
 // Rankings near a reference order. Each pair that's swapped multiplies a ranking's probability by
@@ -14,7 +14,7 @@ pub type Mallows<Item: Key + Copy + Owned> {
   catalog: Catalog<Item>,
   pub readonly noise: Noise,
   log_noise: LogNoise,
-  log_totals: List<F64>,  // This is indexed by a ranking's size.
+  log_totals: List<LogTotal>,  // This is indexed by a ranking's size.
 } where log_totals.size == catalog.items.size + 1
 
 // The reference lists each item once, best first. The noise is from 0 to 1.
@@ -148,6 +148,7 @@ pub fn Mallows.probability(self, ranking: [Item]) -> F64 fails Problem {
 // Returns the probability's natural logarithm, which is minus infinity if it can't be drawn.
 pub fn Mallows.log_probability(self, ranking: [Item]) -> F64 fails Problem {
   claim succeeds == (@swapped_pairs(ranking) returns _)
+  claim if succeeds { result <= 0.0 }  // So it's never NaN.
   claim if succeeds {
     identical(result, log_weight(@log_noise, @swapped_pairs(ranking)) - @log_totals[ranking.size])
   }
@@ -160,7 +161,7 @@ pub proof fn more_swaps_are_never_likelier(model: Mallows<Int>, near: [Int], far
   claim if model.swapped_pairs(near) returns few
       and model.swapped_pairs(far) returns many
       and few < many {
-    not (model.log_probability(far) > model.log_probability(near))
+    model.log_probability(far) <= model.log_probability(near)
   }
 
   if model.swapped_pairs(near) returns few

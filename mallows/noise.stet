@@ -4,7 +4,11 @@
 import ../uniform { Uniform }
 
 pub type Noise = F64 where 0.0 <= it <= 1.0
+
+// The prover can't follow a logarithm, so these ranges are checked as a model is built. They're
+// what rules out a NaN as a log probability.
 pub type LogNoise = F64 where it <= 0.0
+pub type LogTotal = F64 where 0.0 <= it <= F64.max_value()
 
 // Turns a random number into how many of the `left` items to skip.
 pub fn pick_skip(noise: Noise, left: Size, number: Uniform) -> Size {
@@ -27,10 +31,10 @@ pub fn pick_skip(noise: Noise, left: Size, number: Uniform) -> Size {
 
 // Returns the logarithm of the total weight of all rankings with 0 places, with 1, and so on up to
 // `size`. A weight divided by its total is a probability.
-pub fn log_totals(noise: Noise, size: Size) -> List<F64> {
+pub fn log_totals(noise: Noise, size: Size) -> List<LogTotal> {
   claim result.size == size + 1
 
-  var totals: List<F64> = [0.0]
+  var totals: List<LogTotal> = [0.0]
   for place in 0..size {
     // The place's weights add up to 1 + noise + … + noise^(size - place - 1).
     totals.push(totals[place] + (noise * geometric_sum(noise, size - place - 1)).log1p())
@@ -91,9 +95,14 @@ pub fn noise_for_swaps(target: F64, size: Size, filled: [Size]) -> Noise {
 }
 
 // Rounding can make the two equal, but it can't reverse them.
-pub proof fn more_swaps_weigh_no_more(log_noise: LogNoise, few: Int, many: Int, log_total: F64) {
+pub proof fn more_swaps_weigh_no_more(
+  log_noise: LogNoise,
+  few: Int,
+  many: Int,
+  log_total: LogTotal,
+) {
   require 0 <= few < many <= Int.max_value()
-  claim not (log_weight(log_noise, many) - log_total > log_weight(log_noise, few) - log_total)
+  claim log_weight(log_noise, many) - log_total <= log_weight(log_noise, few) - log_total
 
   prove F64(few) <= F64(many) and 1.0 <= F64(many) <= 1e19
   prove if few > 0 { 1.0 <= F64(few) }

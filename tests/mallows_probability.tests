@@ -74,6 +74,16 @@ test "a long ranking still has a log probability" {
   expect model.log_probability(numbers_below(1000)).is_near(-F64(1001).ln_gamma(), 1e-9)
 }
 
+// A model checks the range of its totals as it's built, and would panic if rounding left it.
+test "any noise gives probabilities from 0 to 1" (bits: u64, size: u8) {
+  drawn = F64.from_bits(bits % F64(1).bits())
+  reference = numbers_below(size)
+  for noise in [drawn, 1.0 - drawn, -0.0, 5e-324, F64.smallest_normal(), almost_one, 1.0] {
+    model = Mallows.new(reference, noise)
+    expect 0.0 <= model.probability(reference.reversed()) <= model.probability(reference) <= 1.0
+  }
+}
+
 test "a list that isn't a ranking is refused" {
   model = Mallows.new([1, 2, 3], 0.5)
   expect model.probability([1, 4]) fails :unknown_item(1)
