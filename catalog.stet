@@ -60,6 +60,7 @@ pub fn Catalog.positions_of(self, ranking: [Item]) -> List<Size> fails Problem {
 
 // Checks the rankings that a model is to be fitted to, and returns them as positions.
 pub fn Catalog.observations(self, rankings: [List<Item>]) -> List<List<Size>> fails Problem {
+  claim succeeds == can_fit(@items, rankings)
   claim if succeeds {
     result.size == rankings.size and result.any(ranking => not ranking.is_empty())
   }
@@ -76,4 +77,13 @@ pub fn Catalog.observations(self, rankings: [List<Item>]) -> List<List<Size>> fa
   List.filled_by(rankings.size, index => {
     @positions_of(rankings[index]) catch problem { fail Problem.bad_ranking(index, problem) }
   })
+}
+
+// Whether a model of these items can be fitted to these rankings.
+pub spec fn can_fit<Item: Exact>(items: [Item], rankings: [List<Item>]) -> Bool {
+  items.all_distinct(item => item)
+    and (any ranking in rankings { ranking.size > 0 })
+    and every ranking in rankings {
+      ranking.all_distinct(item => item) and every item in ranking { items.has(item) }
+    }
 }

@@ -1,4 +1,4 @@
-import ../catalog { Catalog }
+import ../catalog { Catalog, can_fit }
 import ../orders/swaps
 import ../problem { Problem }
 import ../uniform { Uniform }
@@ -41,6 +41,7 @@ pub fn Mallows.with_expected_swaps(reference: [Item], wanted: F64) -> Mallows<It
 // Finds the noise that makes the observed rankings likeliest, for a reference that you know. They
 // may be full or top-only. If they stray further than chance would, the noise is 1.
 pub fn Mallows.fit_noise(reference: [Item], rankings: [List<Item>]) -> Mallows<Item> fails Problem {
+  claim succeeds == can_fit(reference, rankings)
   claim if succeeds { result.reference() == reference }
 
   catalog = Catalog.new(reference)

@@ -1,4 +1,4 @@
-import ../catalog { Catalog }
+import ../catalog { Catalog, can_fit }
 import ../problem { Problem }
 import ../uniform
 import ./likelihood { Observation }
@@ -11,6 +11,7 @@ import ./unbeaten
 // chance in proportion to its strength. Only the ratios of the strengths matter.
 pub type PlackettLuce<Item: Key + Copy + Owned> { catalog: Catalog<Item>, logs: List<F64> }
   where logs.size == catalog.items.size
+  claim every log in @logs { log.is_finite() }
 
 // Each strength is finite and more than 0.
 pub fn PlackettLuce.new(strengths: [(Item, F64)]) -> PlackettLuce<Item> fails Problem {
@@ -22,6 +23,8 @@ pub fn PlackettLuce.new(strengths: [(Item, F64)]) -> PlackettLuce<Item> fails Pr
 // Takes the natural logarithms of the strengths, which may be any finite numbers. This suits the
 // scores from a classifier, and strengths that are too far apart for floats.
 pub fn PlackettLuce.from_log_strengths(logs: [(Item, F64)]) -> PlackettLuce<Item> fails Problem {
+  claim succeeds
+    == (logs.all(((_, log)) => log.is_finite()) and logs.all_distinct(((item, _)) => item))
   claim if succeeds { result.items() == logs.map(((item, _)) => item) }
 
   if logs.find_where(((_, log)) => not log.is_finite()) is some(index) { fail :bad_strength(index) }
@@ -36,6 +39,9 @@ pub fn PlackettLuce.items(self) -> [Item] { @catalog.items }
 
 // Returns each item with its log strength, as `from_log_strengths` takes them.
 pub fn PlackettLuce.log_strengths(self) -> List<(Item, F64)> {
+  claim result.map(((item, _)) => item) == @items()
+  claim result.all(((_, log)) => log.is_finite())
+
   List.filled_by(@logs.size, position => (@items()[position], @logs[position]))
 }
 
@@ -73,6 +79,8 @@ pub fn PlackettLuce.probability(self, ranking: [Item]) -> F64 fails Problem {
 
 // Returns the probability's natural logarithm.
 pub fn PlackettLuce.log_probability(self, ranking: [Item]) -> F64 fails Problem {
+  claim succeeds == (ranking.all_distinct(item => item) and ranking.all(item => @items().has(item)))
+
   positions = @catalog.positions_of(ranking)
   var is_listed = List.filled(@logs.size, false)
   for position in positions { is_listed[position] = true }
@@ -125,6 +133,9 @@ Unbeaten<Item: Key + Copy + Owned + Shown> is Shown {
 // Finds the strengths that make the observed rankings likeliest, or warns that no finite ones do.
 // The rankings may be full or top-only. After a warning, `fit_smoothed` can still give a model.
 pub fn PlackettLuce.fit(items: [Item], rankings: [List<Item>]) -> StrengthFit<Item> fails Problem {
+  claim if succeeds { can_fit(items, rankings) }
+  claim if succeeds and result is :finite(model) { model.items() == items }
+
   // An item that leads every ranking is always named.
   claim if succeeds and items.size > 1 {
     every item in items {
@@ -168,6 +179,8 @@ pub fn PlackettLuce.fit_smoothed(
   rankings: [List<Item>],
   extra_wins: F64,
 ) -> PlackettLuce<Item> fails Problem {
+  claim if succeeds { can_fit(items, rankings) and result.items() == items }
+
   if not (extra_wins.is_finite() and extra_wins > 0.0) { fail :bad_extra_wins(extra_wins) }
 
   // Only the ratio of the weights matters, and keeping them at most 1 stops their sums overflowing.
@@ -184,6 +197,8 @@ fn likeliest<Item: Key + Copy + Owned>(
   items: [Item],
   observations: [Observation],
 ) -> PlackettLuce<Item> fails Problem {
+  claim if succeeds { result.items() == items }
+
   logs = maximize.likeliest_logs(items.size, observations)
   PlackettLuce<Item>.from_log_strengths(List.filled_by(items.size, at => (items[at], logs[at])))
 }
