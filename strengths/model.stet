@@ -151,9 +151,36 @@ pub fn PlackettLuce.fit(items: [Item], rankings: [List<Item>]) -> StrengthFit<It
       and every ranking in rankings { unbeaten.is_unbeaten_in(ranking, warning.winners) }
   }
 
+  // The winners and the others divide the items between them.
+  claim if succeeds and result is :no_finite_estimate(warning) {
+    warning.winners.all_distinct(item => item)
+      and (every item in warning.winners { items.has(item) })
+      and warning.others == items.filter(item => not warning.winners.has(item))
+  }
+
+  // Any unbeaten group that leaves someone out gets a warning, whose winners are all in that group.
+  claim if can_fit(items, rankings) {
+    every group: List<Item> {
+      if unbeaten.is_unbeaten(group, rankings) and splits(group, items) {
+        succeeds
+          and result is :no_finite_estimate(warning)
+          and every item in warning.winners { group.has(item) }
+      }
+    }
+  }
+
   catalog = Catalog.new(items)
   observed = catalog.observations(rankings)
   group = unbeaten.smallest_group(items.size, observed)
+  prove every other: List<Item> {
+    if unbeaten.is_unbeaten(other, rankings) and splits(other, items) {
+      every position in group { other.has(items[position]) }
+    }
+  } by {
+    unbeaten.naming_keeps_smallest(items, observed, group, rankings, other)
+  }
+
+  proof pigeonhole_in_range(group, position => position, 0, items.size)
   if group.size < items.size {
     winners = catalog.items_at(group)
     prove every index, ranking in rankings { unbeaten.is_unbeaten_in(ranking, winners) } by {
@@ -168,6 +195,11 @@ pub fn PlackettLuce.fit(items: [Item], rankings: [List<Item>]) -> StrengthFit<It
   }
 
   :finite(likeliest(items, observed.map(ranking => Observation { ranking, weight: 1.0 })))
+}
+
+// Whether the group has only these items, and not all of them.
+spec fn splits<Item: Exact>(group: [Item], items: [Item]) -> Bool {
+  (every item in group { items.has(item) }) and any item in items { not group.has(item) }
 }
 
 // Fits strengths that are always finite, by crediting every item with some `extra_wins`, as if that

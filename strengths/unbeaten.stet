@@ -12,6 +12,8 @@ pub fn smallest_group(size: Size, rankings: [List<Size>]) -> List<Size> {
     if always_wins(item, rankings) { result == [item] }
   }
 
+  claim is_within_every_unbeaten(result, rankings)
+
   // An unbeaten group of n items fills the first n places of every ranking, so it has any item that
   // ever came that high. Adding those items makes it larger, which may call for more.
   best = best_places(size, rankings)
@@ -20,6 +22,12 @@ pub fn smallest_group(size: Size, rankings: [List<Size>]) -> List<Size> {
     invariant 1 <= depth <= size + 1
     invariant every item in 0..size {
       if always_wins(item, rankings) { depth == 1 }
+    }
+
+    invariant every other: Group {
+      if is_unbeaten(other.members, rankings) {
+        every ranking in rankings { fills(other.members, ranking, depth) }
+      }
     }
 
     decreases size + 1 - depth
@@ -33,12 +41,23 @@ pub fn smallest_group(size: Size, rankings: [List<Size>]) -> List<Size> {
       }
     }
 
+    prove is_within_every_unbeaten(group, rankings)
     if group.size <= depth {
       prove every ranking in rankings { is_unbeaten_in(ranking, group) } by {
         leaders_are_unbeaten(ranking, group, depth)
       }
 
       return group
+    }
+
+    prove every other: Group {
+      if is_unbeaten(other.members, rankings) {
+        every ranking in rankings { fills(other.members, ranking, group.size) }
+      }
+    } by {
+      prove every ranking in rankings { fills(other.members, ranking, group.size) } by {
+        members_come_first(ranking, other.members, group)
+      }
     }
 
     depth = group.size
@@ -87,6 +106,27 @@ pub spec fn is_unbeaten_in<Item: Exact>(ranking: [Item], group: [Item]) -> Bool 
   }
 }
 
+// Whether the group has someone in it, and never lost to an outsider.
+pub spec fn is_unbeaten<Item: Exact>(group: [Item], rankings: [List<Item>]) -> Bool {
+  group.size > 0 and every ranking in rankings { is_unbeaten_in(ranking, group) }
+}
+
+// A proof's lists have no limit on their size, unlike a List in code.
+spec data Group { members: List<Size> }
+
+pub spec fn is_within_every_unbeaten(group: [Size], rankings: [List<Size>]) -> Bool {
+  every other: Group {
+    if is_unbeaten(other.members, rankings) {
+      every item in group { other.members.has(item) }
+    }
+  }
+}
+
+// Whether the group's members have the ranking's first `depth` places.
+spec fn fills(group: [Size], ranking: [Size], depth: Int) -> Bool {
+  every place, item in ranking { place >= depth or group.has(item) }
+}
+
 // Whether the item leads every ranking that isn't empty, and there is one.
 pub spec fn always_wins(item: Int, rankings: [List<Size>]) -> Bool {
   (any ranking in rankings { ranking.size > 0 })
@@ -111,10 +151,23 @@ spec fn covers(best: [Size?], ranking: [Size]) -> Bool {
 
 proof fn leaders_are_unbeaten(ranking: [Size], group: [Size], depth: Int) {
   require ranking.all_distinct(item => item), group.size <= depth
-  require every place, item in ranking { place >= depth or group.has(item) }
+  require fills(group, ranking, depth)
   claim is_unbeaten_in(ranking, group)
 
   if ranking.size > depth { pigeonhole(ranking[..depth], item => item, group) }
+}
+
+// An unbeaten group fills at least as many places as it has known members.
+proof fn members_come_first(ranking: [Size], group: [Size], known: [Size]) {
+  require is_unbeaten_in(ranking, group)
+  require known.all_distinct(item => item), every item in known { group.has(item) }
+  claim fills(group, ranking, known.size)
+
+  prove every place, item in ranking {
+    if not group.has(item) { place >= known.size }
+  } by {
+    pigeonhole(known, member => member, ranking[..place])
+  }
 }
 
 // A group that's unbeaten by number is unbeaten by name.
@@ -130,4 +183,38 @@ pub proof fn naming_keeps_unbeaten<Item: Exact>(
   require every at, item in ranking { item < names.size and named_ranking[at] == names[item] }
   require every at, item in group { item < names.size and named_group[at] == names[item] }
   claim is_unbeaten_in(named_ranking, named_group)
+}
+
+// The numbers of a group's members.
+spec fn numbers_of<Item: Exact>(group: [Item], names: [Item]) -> [Int] {
+  claim result.size <= names.size
+  claim every at in result { 0 <= at < names.size }
+  claim every at, name in names { result.has(at) == group.has(name) }
+
+  range_list(0, names.size).filter(at => group.has(names[at]))
+}
+
+// A group that's within every unbeaten one by number is within any that's unbeaten by name.
+pub proof fn naming_keeps_smallest<Item: Exact>(
+  names: [Item],
+  rankings: [List<Size>],
+  group: [Size],
+  named_rankings: [List<Item>],
+  named_other: [Item],
+) {
+  require is_within_every_unbeaten(group, rankings), every item in group { item < names.size }
+  require is_unbeaten(named_other, named_rankings), every name in named_other { names.has(name) }
+  require names.size <= 1 << 48,
+    names.all_distinct(name => name),
+    rankings.size == named_rankings.size
+  require every index, ranking in rankings {
+    ranking.size == named_rankings[index].size
+      and every at, item in ranking { names.get(item) == named_rankings[index][at] }
+  }
+
+  claim every item in group { named_other.has(names[item]) }
+
+  other = Group { members: numbers_of(named_other, names) }
+  prove is_unbeaten(other.members, rankings)
+  prove every item in group { other.members.has(item) }
 }

@@ -55,6 +55,13 @@ test "a group that only loses to its own members gets a warning" {
   expect fit is :no_finite_estimate(warning) and warning.winners == [1, 2]
 }
 
+test "of several unbeaten groups, the warning names the smallest" {
+  // Both 1 to 3 and 1 to 5 are unbeaten.
+  fit = PlackettLuce.fit([6, 5, 4, 3, 2, 1], [[1, 2, 3, 4, 5], [3, 1, 2, 5, 4, 6]])
+  :no_finite_estimate(warning) = fit else panic("1, 2 and 3 only lost to each other")
+  expect warning.winners == [3, 2, 1] and warning.others == [6, 5, 4]
+}
+
 test "an item that never wins gets a warning" {
   :no_finite_estimate(warning) =
     PlackettLuce.fit([1, 2, 3], [[1], [3, 1]]) else panic("2 never won")
