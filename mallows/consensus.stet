@@ -12,8 +12,13 @@ pub data Consensus { order: List<Size>, is_best: Bool }
 
 // The rankings are of the numbers below `size`, and so is the result.
 pub fn find(size: Size, rankings: [List<Size>]) -> Consensus {
+  claim is_order(result.order, size)
+  claim if size <= largest_exact_group { result.is_best }
+
   scores = borda_scores(size, rankings)
   guess = List.filled_by(size, item => Size(item)).sorted_by(item => -scores[item])
+
+  prove is_order(guess, size)
 
   // An item that's never listed belongs at the end. The rest are numbered by their places in the
   // guess, so that the search takes no longer in a large catalog.
@@ -23,8 +28,13 @@ pub fn find(size: Size, rankings: [List<Size>]) -> Consensus {
   votes = Votes.new(listed, rankings.map(ranking => ranking.map(item => places[item])))
 
   var order = List.filled_by(listed, item => Size(item)), is_best = true
-  while move_each_item(votes, edit order) {}
+  while move_each_item(votes, edit order) {
+    invariant is_order(order, listed)
+  }
+
   for (start, end) in groups(votes, order) {
+    invariant is_order(order, listed) and (is_best or listed > largest_exact_group)
+
     if end - start > largest_exact_group {
       is_best = false
     } else if end - start > 1 {
@@ -35,9 +45,16 @@ pub fn find(size: Size, rankings: [List<Size>]) -> Consensus {
   Consensus { order: order.map(place => guess[place]) + guess[listed..], is_best }
 }
 
+// Whether it has each of the numbers below `size` once.
+pub spec fn is_order(order: [Size], size: Int) -> Bool {
+  order.size == size and order.all_distinct(item => item) and every item in order { item < size }
+}
+
 // An item's score is its wins less its losses over all pairs, counted up from an item that's never
 // listed. So it's positive for all the others.
 fn borda_scores(size: Size, rankings: [List<Size>]) -> List<Int> {
+  claim result.size == size
+
   var scores = List.filled(size, 0)
   for ranking in rankings {
     for place, item in ranking { scores[item] += (size - 1 - place) - place + ranking.size }
@@ -78,8 +95,12 @@ fn Votes.margins(self, item: Size) -> List<Int> {
 // Moves each item in turn to the place where it agrees most with the votes, and returns whether any
 // moved. Every move removes a swapped pair, so repeating this comes to an end.
 fn move_each_item(votes: Votes, edit order: List<Size>) -> Bool {
+  claim if is_order(old order, (old order).size) { is_order(order, (old order).size) }
+
   var has_moved = false
   for item in 0..order.size {
+    invariant if is_order(old order, (old order).size) { is_order(order, (old order).size) }
+
     margins = votes.margins(item)
     from = order.find(item) else panic("the order has every item")
     _ = order.remove(from)
@@ -103,6 +124,8 @@ fn move_each_item(votes: Votes, edit order: List<Size>) -> Bool {
 // Cuts the order wherever no item below the cut has a majority over one above it, and returns the
 // ranges between the cuts. Some best order keeps these groups apart.
 fn groups(votes: Votes, order: [Size]) -> List<(Int, Int)> {
+  claim every range in result { 0 <= range.0 < range.1 <= order.size }
+
   var ranges = List<(Int, Int)>(), start = 0, last = 0
   for place, item in order {
     margins = votes.margins(item)
@@ -120,9 +143,11 @@ fn groups(votes: Votes, order: [Size]) -> List<(Int, Int)> {
 // The best way to order some of a group's members: who leads, and the sum of the margins.
 data Plan { leader: Size, agreement: Int }
 
-// Puts a small group in its best order, by finding that of each subset from the smaller ones.
+// Puts a small group in its best order.
 fn solve_exactly(votes: Votes, edit group: [Size]) {
   require group.size <= largest_exact_group
+  claim if (old group).all_distinct(item => item) { group.all_distinct(item => item) }
+  claim every item in group { (old group).has(item) }
 
   members = copy group
   margins = members.map(member => {
@@ -130,22 +155,75 @@ fn solve_exactly(votes: Votes, edit group: [Size]) {
     members.map(rival => row[rival])
   })
 
+  for place, leader in best_order(margins) { group[place] = members[leader] }
+}
+
+// Returns the best order of a group's members, by finding that of each subset from the smaller
+// ones.
+fn best_order(margins: [List<Int>]) -> List<Size> {
+  require margins.size <= largest_exact_group
+  claim is_order(result, margins.size)
+
   // A subset has a bit for each member.
-  var plans = List.filled(1 << members.size, Plan { leader: 0, agreement: 0 })
+  var plans = List.filled(1 << margins.size, Plan { leader: 0, agreement: 0 })
   for subset in 1..plans.size {
-    plans[subset].agreement = Int.min_value()
+    invariant plans.size == 1 << margins.size
+    invariant every done in 1..subset {
+      plans[done].leader < margins.size and is_in(done, plans[done].leader)
+    }
+
+    var best = Plan { leader: first_member(subset, margins.size), agreement: Int.min_value() }
     for leader, row in margins {
+      invariant best.leader < margins.size and is_in(subset, best.leader)
+
       if ((subset >> leader) & 1) == 0 { continue }
       var agreement = plans[subset - (1 << leader)].agreement
       for rival, margin in row { agreement += margin * ((subset >> rival) & 1) }
-      if agreement > plans[subset].agreement { plans[subset] = Plan { leader, agreement } }
+      if agreement > best.agreement { best = Plan { leader, agreement } }
     }
+
+    plans[subset] = best
   }
 
-  var left = plans.size - 1
-  for edit item in group {
+  var order = List<Size>(), left = plans.size - 1
+  proof all_are_in(margins.size)
+  while left > 0 {
+    invariant 0 <= left < plans.size and order.all_distinct(member => member)
+    invariant every member in order { member < margins.size }
+    invariant every member in 0..margins.size { order.has(member) != is_in(left, member) }
+
     leader = plans[left].leader
-    item = members[leader]
+    proof removing_keeps_others(left, leader)
+    order.push(leader)
     left -= 1 << leader
+  }
+
+  prove every member in 0..margins.size { order.has(member) }
+  proof pigeonhole_in_range(order, member => member, 0, margins.size)
+  proof pigeonhole(range_list(0, margins.size), member => member, order)
+  order
+}
+
+fn first_member(subset: Int, size: Size) -> Size {
+  require size <= largest_exact_group, 0 < subset < 1 << size
+  claim result < size and is_in(subset, result)
+
+  u64(subset).trailing_zeros()
+}
+
+spec fn is_in(subset: Int, member: Int) -> Bool {
+  0 <= member < largest_exact_group and ((subset >> member) & 1) == 1
+}
+
+proof fn all_are_in(size: Int) {
+  require 0 <= size <= largest_exact_group
+  claim every member in 0..size { is_in((1 << size) - 1, member) }
+}
+
+proof fn removing_keeps_others(subset: Int, member: Int) {
+  require 0 <= subset < 1 << largest_exact_group, is_in(subset, member)
+  claim subset >= 1 << member
+  claim every other in 0..16 {
+    is_in(subset - (1 << member), other) == (other != member and is_in(subset, other))
   }
 }

@@ -70,9 +70,21 @@ pub fn MallowsFit.model(self) -> read Mallows<Item> {
 // Estimates both the reference order and the noise from full or top-only rankings of these items.
 // The result is always the likeliest if the rankings mention no more than 16 items.
 pub fn Mallows.fit(items: [Item], rankings: [List<Item>]) -> MallowsFit<Item> fails Problem {
+  claim succeeds == can_fit(items, rankings)
+
+  // The reference has each of the items once.
+  claim if succeeds {
+    result.model().reference().size == items.size
+      and result.model().reference().all_distinct(item => item)
+      and every item in items { result.model().reference().has(item) }
+  }
+
+  claim if succeeds and items.size <= 16 { result is :likeliest(_) }
+
   catalog = Catalog.new(items)
   found = consensus.find(items.size, catalog.observations(rankings))
-  model = Mallows<Item>.fit_noise(found.order.map(position => items[position]), rankings)
+  proof pigeonhole_in_range(found.order, position => position, 0, items.size)
+  model = Mallows<Item>.fit_noise(catalog.items_at(found.order), rankings)
   if found.is_best { :likeliest(model) } else { :approximate(model) }
 }
 
