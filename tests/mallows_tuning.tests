@@ -37,3 +37,13 @@ test "swaps that no noise gives are refused" {
   wanted = each(-1.0, 22.6, F64.infinity(), F64.nan())
   expect Mallows.with_expected_swaps(numbers_below(10), wanted) fails :unreachable_swaps(_, _)
 }
+
+test "half of all the pairs is accepted, and the next float isn't" {
+  size = each(0, 1, 2, 3, 10, 1001)
+  most = F64(size * (size - 1)) / 4.0
+  expect Mallows.with_expected_swaps(numbers_below(size), most).expected_swaps() == most
+  expect Mallows.with_expected_swaps(
+    numbers_below(size),
+    most.nextafter(F64.infinity()),
+  ) fails :unreachable_swaps(_, _)
+}

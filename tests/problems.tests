@@ -1,0 +1,42 @@
+// What a refusal tells the caller.
+
+import rankings { Mallows, PlackettLuce, Problem }
+import ./helpers { numbers_below }
+
+fn refusal(call: fn() fails Problem) -> Text {
+  call() catch problem { return "{problem}" }
+  panic("the call should have failed")
+}
+
+test "a bad model is refused with what was wrong" {
+  expect refusal(() => { _ = Mallows.new([4, 5, 4], 0.5) }) == "the item at index 2 is a repeat"
+  expect refusal(() => { _ = Mallows.new([4, 5], 1.5) })
+    == "the noise must be from 0 to 1, but it's 1.5"
+  expect refusal(() => { _ = PlackettLuce.new([(4, 1.0), (5, 0.0)]) })
+    == "the strength at index 1 must be finite and more than 0"
+}
+
+test "a bad random number is named, even after good ones" {
+  numbers = [0.5, 0.0, 1.25]
+  var used = 0
+  expect refusal(() => {
+    _ = Mallows.new([4, 5, 6], 0.0).draw(() => {
+      used += 1
+      numbers[used - 1]
+    })
+  }) == "a random number must be at least 0 and less than 1, but one was 1.25"
+}
+
+test "bad input to a fit is refused with what was wrong" {
+  expect refusal(() => { _ = Mallows.fit([4, 5], [[4], [5], [5, 6]]) })
+    == "in the ranking at index 2, the item at index 1 isn't one of the model's"
+  expect refusal(() => { _ = Mallows.fit([4, 5], [[]]) })
+    == "fitting needs at least one ranking that isn't empty"
+  expect refusal(() => { _ = PlackettLuce.fit_smoothed([4, 5], [[4]], -2.0) })
+    == "the extra wins must be finite and more than 0, but they're -2"
+}
+
+test "too many swaps are refused with the most that noise can give" {
+  expect refusal(() => { _ = Mallows.with_expected_swaps(numbers_below(10), 30.0) })
+    == "the mean number of swapped pairs must be from 0 to 22.5, but it's 30"
+}
