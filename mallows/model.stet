@@ -79,6 +79,10 @@ pub fn Mallows.fit(items: [Item], rankings: [List<Item>]) -> MallowsFit<Item> fa
       and every item in items { result.model().reference().has(item) }
   }
 
+  claim if succeeds {
+    result.model().noise == Mallows<Item>.fit_noise(result.model().reference(), rankings).noise
+  }
+
   claim if succeeds and items.size <= 16 { result is :likeliest(_) }
 
   catalog = Catalog.new(items)

@@ -105,3 +105,8 @@ test "one large tangle makes the fit approximate, wherever it comes" {
 
   expect Mallows.fit(numbers_below(17 + before + after), rankings) is :approximate(_)
 }
+
+test "ties don't make a tangle" {
+  rankings = [numbers_below(30), numbers_below(30).reversed()]
+  expect_best_order(numbers_below(30), rankings, 30 * 29 / 2)
+}

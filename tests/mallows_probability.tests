@@ -74,6 +74,20 @@ test "a long ranking still has a log probability" {
   expect model.log_probability(numbers_below(1000)).is_near(-F64(1001).ln_gamma(), 1e-9)
 }
 
+test "a long ranking's probability is the product of its places' shares" (seed: Int, count: u8) {
+  var rng = random.new(seed)
+  noise = 0.5 + rng.float() / 2.0
+  ranking = rng.sample(numbers_below(255), count)
+  var left = numbers_below(255), log = 0.0
+  for item in ranking {
+    skip = left.find(item) else panic("it isn't placed yet")
+    log += (noise.powi(skip) / math.sum_of(numbers_below(left.size), at => noise.powi(at))).ln()
+    _ = left.remove(skip)
+  }
+
+  expect Mallows.new(numbers_below(255), noise).log_probability(ranking).is_near(log, 1e-9)
+}
+
 // A model checks the range of its totals as it's built, and would panic if rounding left it.
 test "any noise gives probabilities from 0 to 1" (bits: u64, size: u8) {
   drawn = F64.from_bits(bits % F64(1).bits())

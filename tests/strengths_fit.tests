@@ -88,6 +88,12 @@ test "rankings that almost always agree are fitted" {
   expect_likeliest(fitted(40, rankings), rankings)
 }
 
+test "a mix of long and short rankings is fitted" {
+  var rng = random.new(each(0..3))
+  rankings = [100, 100, 99, 70, 30, 5, 1, 0].map(count => rng.sample(numbers_below(100), count))
+  expect_likeliest(fitted(100, rankings), rankings)
+}
+
 test "fitting recovers the strengths of drawn rankings" {
   truth = PlackettLuce.new([(0, 0.1), (1, 0.4), (2, 0.05), (3, 0.25), (4, 0.2)])
   count = each(2, 5)
