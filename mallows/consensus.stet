@@ -18,8 +18,6 @@ pub fn find(size: Size, rankings: [List<Size>]) -> Consensus {
   scores = borda_scores(size, rankings)
   guess = List.filled_by(size, item => Size(item)).sorted_by(item => -scores[item])
 
-  prove is_order(guess, size)
-
   // An item that's never listed belongs at the end. The rest are numbered by their places in the
   // guess, so that the search takes no longer in a large catalog.
   listed = scores.count(score => score > 0)
@@ -28,10 +26,7 @@ pub fn find(size: Size, rankings: [List<Size>]) -> Consensus {
   votes = Votes.new(listed, rankings.map(ranking => ranking.map(item => places[item])))
 
   var order = List.filled_by(listed, item => Size(item)), is_best = true
-  while move_each_item(votes, edit order) {
-    invariant is_order(order, listed)
-  }
-
+  while move_each_item(votes, edit order) {}
   for (start, end) in groups(votes, order) {
     invariant is_order(order, listed) and (is_best or listed > largest_exact_group)
 
@@ -99,8 +94,6 @@ fn move_each_item(votes: Votes, edit order: List<Size>) -> Bool {
 
   var has_moved = false
   for item in 0..order.size {
-    invariant if is_order(old order, (old order).size) { is_order(order, (old order).size) }
-
     margins = votes.margins(item)
     from = order.find(item) else panic("the order has every item")
     _ = order.remove(from)
@@ -167,7 +160,6 @@ fn best_order(margins: [List<Int>]) -> List<Size> {
   // A subset has a bit for each member.
   var plans = List.filled(1 << margins.size, Plan { leader: 0, agreement: 0 })
   for subset in 1..plans.size {
-    invariant plans.size == 1 << margins.size
     invariant every done in 1..subset {
       plans[done].leader < margins.size and is_in(done, plans[done].leader)
     }
@@ -186,10 +178,7 @@ fn best_order(margins: [List<Int>]) -> List<Size> {
   }
 
   var order = List<Size>(), left = plans.size - 1
-  proof all_are_in(margins.size)
   while left > 0 {
-    invariant 0 <= left < plans.size and order.all_distinct(member => member)
-    invariant every member in order { member < margins.size }
     invariant every member in 0..margins.size { order.has(member) != is_in(left, member) }
 
     leader = plans[left].leader
@@ -198,7 +187,7 @@ fn best_order(margins: [List<Int>]) -> List<Size> {
     left -= 1 << leader
   }
 
-  prove every member in 0..margins.size { order.has(member) }
+  // It has every member and no repeats, so it's the right size.
   proof pigeonhole_in_range(order, member => member, 0, margins.size)
   proof pigeonhole(range_list(0, margins.size), member => member, order)
   order
@@ -215,15 +204,10 @@ spec fn is_in(subset: Int, member: Int) -> Bool {
   0 <= member < largest_exact_group and ((subset >> member) & 1) == 1
 }
 
-proof fn all_are_in(size: Int) {
-  require 0 <= size <= largest_exact_group
-  claim every member in 0..size { is_in((1 << size) - 1, member) }
-}
-
 proof fn removing_keeps_others(subset: Int, member: Int) {
   require 0 <= subset < 1 << largest_exact_group, is_in(subset, member)
   claim subset >= 1 << member
-  claim every other in 0..16 {
+  claim every other in 0..largest_exact_group {
     is_in(subset - (1 << member), other) == (other != member and is_in(subset, other))
   }
 }

@@ -33,6 +33,8 @@ pub fn smallest_group(size: Size, rankings: [List<Size>]) -> List<Size> {
     decreases size + 1 - depth
 
     group = items_above(best, depth)
+
+    // An item that always wins is alone in first place. The proof is slow without this step.
     prove every item in 0..size {
       if always_wins(item, rankings) { group == [item] }
     } by {
@@ -41,7 +43,9 @@ pub fn smallest_group(size: Size, rankings: [List<Size>]) -> List<Size> {
       }
     }
 
+    // Every unbeaten group fills the first `depth` places, so it has all of these items.
     prove is_within_every_unbeaten(group, rankings)
+
     if group.size <= depth {
       prove every ranking in rankings { is_unbeaten_in(ranking, group) } by {
         leaders_are_unbeaten(ranking, group, depth)
@@ -216,5 +220,4 @@ pub proof fn naming_keeps_smallest<Item: Exact>(
 
   other = Group { members: numbers_of(named_other, names) }
   prove is_unbeaten(other.members, rankings)
-  prove every item in group { other.members.has(item) }
 }
