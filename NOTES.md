@@ -14,13 +14,16 @@
 3. An order with more swapped pairs is never likelier than one with fewer.
 4. Rankings are drawn as often as their probabilities say, and those add up to 1.
 5. If an unbeaten item's strength has no finite estimate, I get a warning and not a made-up number.
-6. The same random numbers give me the same ranking.
+6. The same random numbers give me the same ranking, in later versions too.
 
 ## Other rules that a user would notice
 - Rule 3 compares rankings of the same length. A top-only ranking's swapped pairs include those
   between a listed item and one that's left out, but not those between two that are left out.
 - A Mallows draw takes one random number for each place, even with zero noise. A draw from strengths
   takes one for each item, even if it's top-only.
+- In a Mallows draw, a smaller number picks an item that the reference prefers. In a draw from
+  strengths, items get their numbers in the order given, and the lowest `-ln(1 - number) / strength`
+  comes first, with ties in that order.
 - Asking for more places than there are items gives all of them.
 - A strength of 0 is refused. Leave the item out instead.
 - Fitting ignores empty rankings, and fails if there are no others.

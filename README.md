@@ -67,22 +67,54 @@ a few seconds with either model. `Mallows.fit` compares every pair of listed ite
 them take about 40 seconds.
 
 ## What's proved
-These are proved for calls that return a result, and checked for items that are Ints.
-- A draw from either model has the right length, never repeats an item, and has only the model's items.
+The proofs are checked for items that are Ints. Except where it says so, they don't rule out a panic
+or a call that never ends.
+
+**Draws**
+- A draw from either model succeeds exactly when its random numbers are all in range. It takes one
+  for each place (`Mallows`) or each item (`PlackettLuce`), reads no other randomness, and ends. It
+  can't panic, though the depth of a Mallows draw's recursion, which is logarithmic, isn't covered.
+- It has the right length, never repeats an item, and has only the model's items.
 - With zero noise, a draw is the reference order, and a top-only draw is the start of it.
+
+**Probabilities**
 - `swapped_pairs` counts exactly the pairs that a ranking and the reference disagree on.
-- Of two rankings of the same length, the one with more swapped pairs never has the higher
-  `log_probability` under a Mallows model, even after rounding.
-- If one of several items leads every ranking that isn't empty, `PlackettLuce.fit` warns and names
-  it. The items that a warning names as winners never lost to any other.
+- Under a Mallows model, `log_probability` is at most 0 and never NaN. Of two rankings of the same
+  length, the one with more swapped pairs has a lower or equal one, even after rounding. Both rest
+  on ranges of logarithms, which are checked at run time as the model is built.
+- `Mallows.new`, `from_log_strengths`, `swapped_pairs` and both `log_probability` calls accept all
+  valid input, and nothing else.
+
+**Fits**
+- `Mallows.fit` and `fit_noise` accept all valid input, and nothing else. `fit`'s reference has each
+  of the given items once, and its noise is the one that `fit_noise` gives for that reference.
+- Given at most 16 items, `Mallows.fit` says `:likeliest`. That the order really is the best is only
+  tested.
+- If any item or group never lost to the rest, `PlackettLuce.fit` warns. So `:finite` means that
+  there's no such group.
+- A warning's `winners` never lost to any other item, and are the smallest such group. Its `others`
+  are the rest of the items, in the order given, and neither list is empty.
+- A model from `PlackettLuce.fit` or `fit_smoothed` has the given items, in that order. That the
+  search for its strengths succeeds is only tested.
 
 ## What's only tested
-- The values of the probabilities, against sums over every order of a few items. So is that
-  `probability` keeps the order of `log_probability`.
-- That draws come as often as their probabilities say, accept all valid numbers, and repeat for the
-  same numbers.
-- That tuning reaches its target, and that fits are the likeliest, against plain versions.
-- That a warning is given for every unbeaten *group*, against trying every subset.
+- The values of the probabilities, against sums over every order of a few items, and for Mallows
+  against a plain product for up to 255. So is that `probability` keeps the order of
+  `log_probability`.
+- That draws come as often as their probabilities say, and that a top-only draw begins the full one.
+- Which ranking a list of numbers gives, against plain versions and one seed's recorded results.
+- That tuning reaches its target, and which input `with_expected_swaps` and `PlackettLuce.new` accept.
+- That a `:likeliest` reference is the best, against a plain exact search, on a hard case of each
+  size from 5 to 16, on generated ones of 5 and 9 items, and on a long order made of small tangles.
+- That a fitted noise and fitted strengths are the likeliest, and that `extra_wins` counts as that
+  many more rankings, for whole numbers and fractions.
+- Which `Problem` a refusal gives, and its words. No test reaches `:not_converged`, since we know of
+  no input that causes it.
 
-That each random number is in range is checked on every draw. Most indexes and sums in the fitting
-code are checked at run time.
+## What's checked at run time
+- That each random number is in range, on every draw.
+- That each log strength is finite, whenever a `PlackettLuce` is built or fitted. It's proved that no
+  model gets around that check.
+- That a Mallows model's noise has a logarithm of at most 0, and its totals have finite ones of at
+  least 0, as it's built. The prover can't follow `ln` or `exp`.
+- Most indexes and sums in the fitting code.

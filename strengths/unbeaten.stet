@@ -34,7 +34,7 @@ pub fn smallest_group(size: Size, rankings: [List<Size>]) -> List<Size> {
 
     group = items_above(best, depth)
 
-    // An item that always wins is alone in first place. The proof is slow without this step.
+    // An item that always wins is alone in first place.
     prove every item in 0..size {
       if always_wins(item, rankings) { group == [item] }
     } by {
