@@ -2,6 +2,8 @@
 // makes the rankings likelier, so strengths have a finite estimate only if the smallest such group
 // is everyone (Ford's condition).
 
+import cost
+
 // Returns the smallest unbeaten group. The rankings are of the numbers below `size`.
 pub fn smallest_group(size: Size, rankings: [List<Size>]) -> List<Size> {
   proved require are_rankings(size, rankings)
@@ -13,6 +15,9 @@ pub fn smallest_group(size: Size, rankings: [List<Size>]) -> List<Size> {
   }
 
   claim is_within_every_unbeaten(result, rankings)
+
+  // The work is in proportion to the input, however slowly the group grows.
+  claim cost.steps() <= 20 * (1 + size + rankings.sum(ranking => 1 + ranking.size))
 
   // An unbeaten group of n items fills the first n places of every ranking, so it has any item that
   // ever came that high. Adding those items makes it larger, which may call for more.
@@ -73,6 +78,7 @@ fn best_places(size: Size, rankings: [List<Size>]) -> List<Size?> {
   proved require are_rankings(size, rankings)
   claim result.size == size and is_real(result, rankings)
   claim every ranking in rankings { covers(result, ranking) }
+  claim cost.steps() <= 4 * (1 + size + rankings.sum(ranking => 1 + ranking.size))
 
   var best = List<Size?>.filled(size, none)
   for ranking in rankings {
@@ -88,6 +94,8 @@ fn items_above(best: [Size?], depth: Size) -> List<Size> {
   claim every item, best_place in best {
     result.has(item) == (best_place is some(place) and place < depth)
   }
+
+  claim cost.steps() <= 4 * (1 + best.size)
 
   var items = List<Size>()
   for item, best_place in best {
