@@ -22,6 +22,7 @@ pub fn smallest_group(size: Size, rankings: [List<Size>]) -> List<Size> {
   // An unbeaten group of n items fills the first n places of every ranking, so it has any item that
   // ever came that high. Adding those items makes it larger, which may call for more.
   best = best_places(size, rankings)
+  counts = counts_above(best)
   var depth = 1
   loop {
     invariant 1 <= depth <= size + 1
@@ -37,7 +38,7 @@ pub fn smallest_group(size: Size, rankings: [List<Size>]) -> List<Size> {
 
     decreases size + 1 - depth
 
-    group = items_above(best, depth)
+    spec group = items_above(best, depth)
 
     // An item that always wins is alone in first place.
     prove every item in 0..size {
@@ -49,14 +50,26 @@ pub fn smallest_group(size: Size, rankings: [List<Size>]) -> List<Size> {
     }
 
     // Every unbeaten group fills the first `depth` places, so it has all of these items.
-    prove is_within_every_unbeaten(group, rankings)
+    prove is_within_every_unbeaten(group, rankings) by {
+      prove every item in group { item < size and is_above(best[item], depth) }
+      prove every item in group {
+        best[item] is some(place)
+          and any ranking in rankings { place < ranking.size and ranking[place] == item }
+      }
 
-    if group.size <= depth {
+      prove every item in group {
+        any ranking in rankings {
+          any place, listed in ranking { place < depth and listed == item }
+        }
+      }
+    }
+
+    if counts[depth] <= depth {
       prove every ranking in rankings { is_unbeaten_in(ranking, group) } by {
         leaders_are_unbeaten(ranking, group, depth)
       }
 
-      return group
+      return items_above(best, depth)
     }
 
     prove every other: Group {
@@ -69,7 +82,7 @@ pub fn smallest_group(size: Size, rankings: [List<Size>]) -> List<Size> {
       }
     }
 
-    depth = group.size
+    depth = counts[depth]
   }
 }
 
@@ -88,8 +101,33 @@ fn best_places(size: Size, rankings: [List<Size>]) -> List<Size?> {
   best
 }
 
+// For each depth up to one past the last place, returns how many items ever came above it.
+fn counts_above(best: [Size?]) -> List<Size> {
+  claim result.size == best.size + 2
+  claim every depth, count in result { count == best.count(place => is_above(place, depth)) }
+  claim cost.steps() <= 4 * (2 + best.size)
+
+  var counts = List.filled(best.size + 2, Size(0))
+  for item, best_place in best {
+    invariant counts.size == best.size + 2
+    invariant every depth, count in counts {
+      count == best[..item].count(place => place == depth - 1)
+    }
+
+    if best_place is some(place) { counts[place + 1] += 1 }
+  }
+
+  for depth in 1..counts.size { counts[depth] += counts[depth - 1] }
+  counts
+}
+
+spec fn is_above(best_place: Size?, depth: Int) -> Bool {
+  best_place is some(place) and place < depth
+}
+
 fn items_above(best: [Size?], depth: Size) -> List<Size> {
   claim result.all_distinct(item => item) and result.size <= best.size
+  claim result.size == best.count(place => is_above(place, depth))
   claim every item in result { item < best.size }
   claim every item, best_place in best {
     result.has(item) == (best_place is some(place) and place < depth)
