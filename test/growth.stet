@@ -21,11 +21,49 @@ fn chain(size: Size) -> List<List<Int>> {
   })
 }
 
-fn main() {
+fn warn_about_a_long_chain() {
   size = 1_000_000
   items = numbers_below(size)
   check_quickly("a warning about a long chain of near ties", () => {
     PlackettLuce.fit(items, chain(size - 1)) is :no_finite_estimate(warning)
       and warning.others == [size - 1]
   })
+}
+
+// Each shape leaves the last item to lose every time, so only its extra wins hold it up.
+fn smooth_rankings_that_agree() {
+  size = 20_000
+  items = numbers_below(size)
+  shapes: List<(Text, List<List<Int>>)> = [
+    ("one ranking", [items]),
+    ("tied pairs", [items[..size - 2].map(item => item ^ 1) + [size - 2], items]),
+    ("a chain", chain(size - 1)),
+    ("a chain that's mostly in order", chain(size - 1) + List.filled(5, items)),
+    ("a cycle", [copy items[..size - 1], items[1..size - 1] + [0]]),
+  ]
+
+  for (shape, rankings) in shapes {
+    for extra_wins in [1e-9, 1e-15, 1e-300] {
+      check_quickly("{shape} with {extra_wins} extra wins", () => {
+        logs = PlackettLuce.fit_smoothed(items, rankings, extra_wins).log_strengths()
+
+        // The last item's share of its real contests makes up for its extra wins.
+        var expected_wins = 0.0
+        for ranking in rankings {
+          var rivals = 0.0
+          for item in reverse ranking.filter(item => item != size - 1) {
+            rivals += (logs[item].1 - logs[size - 1].1 + extra_wins.ln()).exp()
+            expected_wins += 1.0 / rivals
+          }
+        }
+
+        expected_wins.is_near(1.0, 1e-6)
+      })
+    }
+  }
+}
+
+fn main() {
+  warn_about_a_long_chain()
+  smooth_rankings_that_agree()
 }

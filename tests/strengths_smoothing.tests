@@ -1,6 +1,8 @@
 // Smoothing so slight that the likelihood hardly shows whether an unbeaten item's lead is right.
 
-import rankings { PlackettLuce }
+import math
+import random
+import rankings { Mallows, PlackettLuce }
 import ./helpers { numbers_below }
 
 test "one long ranking is fitted, however slight the smoothing" {
@@ -19,4 +21,59 @@ test "items that are never listed get the same strength" {
   rankings = List.filled_by(5, start => numbers_below(200).map(at => at ^ start))
   logs = PlackettLuce.fit_smoothed(numbers_below(205), rankings, extra).log_strengths()
   for (_, log) in logs[200..] { expect log.is_near(logs[200].1, 1e-7) }
+}
+
+// One place of a ranking, or an item's extra wins.
+data Contest { winner: Int, entrants: List<Int>, log_weight: F64 }
+
+fn contests_of(size: Size, rankings: [List<Int>], extra_wins: F64) -> List<Contest> {
+  items = numbers_below(size)
+  var contests =
+    items.map(winner => Contest { winner, entrants: items, log_weight: extra_wins.ln() })
+  for ranking in rankings {
+    for place, winner in ranking {
+      entrants = items.filter(item => not ranking[..place].has(item))
+      contests.push(Contest { winner, entrants, log_weight: 0.0 })
+    }
+  }
+
+  contests
+}
+
+// The logarithm of the sum of the numbers that have these logarithms.
+fn log_sum(logs: [F64]) -> F64 {
+  top = logs.max() else -F64.infinity()
+  if top.is_finite() { top + math.sum_of(logs, log => (log - top).exp()).ln() } else { top }
+}
+
+// The logarithm of how many of one side's wins the other side was expected to take.
+fn log_upsets(logs: [F64], contests: [Contest], is_on_side: fn(Int) -> Bool) -> F64 {
+  log_sum(contests.filter(contest => is_on_side(contest.winner)).map(contest => {
+    rivals = contest.entrants.filter(item => not is_on_side(item))
+    contest.log_weight
+      + log_sum(rivals.map(item => logs[item]))
+      - log_sum(contest.entrants.map(item => logs[item]))
+  }))
+}
+
+// At the maximum, and only there, the two sides of every cut expect as many upsets as each other.
+// Comparing their logarithms is just as strict when both are tiny.
+test "every lead is the likeliest, however slight the smoothing" (seed: Int, exponent: u8) {
+  var rng = random.new(seed)
+  size = rng.between(2, 12)
+  voters = Mallows.new(rng.sample(numbers_below(size), size), rng.float().powi(2))
+  rankings = List.filled_by(rng.between(1, 5), _ => {
+    voters.draw_top(rng.between(1, 2 * size), () => rng.float())
+  })
+
+  for extra in [F64(10).powi(3 - Int(exponent) % 50), 1e-300, 5e-324] {
+    model = PlackettLuce.fit_smoothed(numbers_below(size), rankings, extra)
+    logs = model.log_strengths().map(((_, log)) => log)
+    order = numbers_below(size).sorted_by(item => -logs[item])
+    contests = contests_of(size, rankings, extra)
+    for cut in 1..size {
+      expect log_upsets(logs, contests, item => order[..cut].has(item))
+        .is_near(log_upsets(logs, contests, item => order[cut..].has(item)), 1e-7)
+    }
+  }
 }
