@@ -31,5 +31,5 @@
 - A fitted reference ends with the items that no ranking lists, in the order that they were given.
   If several references fit equally well, the same input always gives the same one.
 - If several groups are unbeaten, the warning's winners are the smallest.
-- Fitted strengths are the likeliest to within rounding of the likelihood. So shrinking `extra_wins`
-  far below 1e-12 doesn't widen an unbeaten item's lead any further.
+- The fewer the `extra_wins`, the longer an unbeaten item's lead, without limit. If `strengths()` then
+  rounds the weakest to 0, `log_strengths()` still has them.

@@ -14,7 +14,8 @@ const negligible_gain = 1e-14
 // Hard inputs take a few dozen steps, so reaching this would mean that rounding has stalled it.
 const max_steps = 1000
 
-// The maximum has to be finite, so no group but the whole may be unbeaten.
+// The maximum has to be finite, so no group but the whole may be unbeaten. One item may have wins
+// that are tiny beside the others', but a group that's held up by so little wouldn't settle.
 pub fn likeliest_logs(size: Size, observations: [Observation]) -> List<F64> fails Problem {
   claim if succeeds { result.size == size }
 
@@ -50,8 +51,8 @@ pub fn likeliest_logs(size: Size, observations: [Observation]) -> List<F64> fail
 fn fixed_point_step(logs: [F64], observations: [Observation], wins: [F64]) -> List<F64> {
   expected = Likelihood.new(logs, observations).expected_wins()
   List.filled_by(logs.size, item => {
-    has_underflowed = expected[item] <= 0.0
-    if has_underflowed { logs[item] } else { logs[item] + (wins[item].ln() - expected[item].ln()) }
+    // If an item's expected wins have underflowed, this moves it part of the way.
+    logs[item] + (wins[item].ln() - max(expected[item], F64.smallest_normal()).ln())
   })
 }
 

@@ -4,6 +4,7 @@ import ../uniform
 import ./likelihood { Observation }
 import ./maximize
 import ./race
+import ./smoothing
 import ./total { Total }
 import ./unbeaten
 
@@ -194,7 +195,8 @@ pub fn PlackettLuce.fit(items: [Item], rankings: [List<Item>]) -> StrengthFit<It
     })
   }
 
-  :finite(likeliest(items, observed.map(ranking => Observation { ranking, weight: 1.0 })))
+  observations = observed.map(ranking => Observation { ranking, weight: 1.0 })
+  :finite(from_fitted(items, maximize.likeliest_logs(items.size, observations)))
 }
 
 // Whether the group has only these items, and not all of them.
@@ -204,8 +206,7 @@ spec fn splits<Item: Exact>(group: [Item], items: [Item]) -> Bool {
 
 // Fits strengths that are always finite, by crediting every item with some `extra_wins`, as if that
 // many more top-only rankings listed it alone. It may be a fraction. More pulls the strengths
-// closer together, and the size of an unbeaten item's lead depends on it. That lead stops growing
-// once the likelihood is within rounding of its maximum, however small the fraction is.
+// closer together, and the size of an unbeaten item's lead depends on it.
 pub fn PlackettLuce.fit_smoothed(
   items: [Item],
   rankings: [List<Item>],
@@ -214,23 +215,13 @@ pub fn PlackettLuce.fit_smoothed(
   claim if succeeds { can_fit(items, rankings) and result.items() == items }
 
   if not (extra_wins.is_finite() and extra_wins > 0.0) { fail :bad_extra_wins(extra_wins) }
-
-  // Only the ratio of the weights matters, and keeping them at most 1 stops their sums overflowing.
-  unit = max(extra_wins, 1.0)
-  observed = Catalog.new(items)
-    .observations(rankings)
-    .map(ranking => Observation { ranking, weight: 1.0 / unit })
-  imagined =
-    List.filled_by(items.size, item => Observation { ranking: [item], weight: extra_wins / unit })
-  likeliest(items, observed + imagined)
+  observed = Catalog.new(items).observations(rankings)
+  from_fitted(items, smoothing.likeliest_logs(items.size, observed, extra_wins))
 }
 
-fn likeliest<Item: Key + Copy + Owned>(
-  items: [Item],
-  observations: [Observation],
-) -> PlackettLuce<Item> fails Problem {
+fn from_fitted<Item: Key + Copy + Owned>(items: [Item], logs: [F64]) -> PlackettLuce<Item>
+    fails Problem {
   claim if succeeds { result.items() == items }
 
-  logs = maximize.likeliest_logs(items.size, observations)
   PlackettLuce<Item>.from_log_strengths(List.filled_by(items.size, at => (items[at], logs[at])))
 }

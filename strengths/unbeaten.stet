@@ -86,6 +86,15 @@ pub fn smallest_group(size: Size, rankings: [List<Size>]) -> List<Size> {
   }
 }
 
+// Returns the size of each unbeaten group of listed items, smallest first. Each group has the ones
+// before it, and fills that many places of every ranking.
+pub fn group_sizes(size: Size, rankings: [List<Size>]) -> List<Size> {
+  proved require are_rankings(size, rankings)
+
+  counts = counts_above(best_places(size, rankings))
+  List.filled_by(size, at => Size(at + 1)).filter(depth => counts[depth] == depth)
+}
+
 // Returns each item's best place, or none if it's never listed.
 fn best_places(size: Size, rankings: [List<Size>]) -> List<Size?> {
   proved require are_rankings(size, rankings)

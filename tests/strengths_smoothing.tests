@@ -58,6 +58,17 @@ fn log_upsets(logs: [F64], contests: [Contest], is_on_side: fn(Int) -> Bool) -> 
 
 // At the maximum, and only there, the two sides of every cut expect as many upsets as each other.
 // Comparing their logarithms is just as strict when both are tiny.
+fn expect_likeliest_leads(size: Size, rankings: [List<Int>], extra: F64) {
+  model = PlackettLuce.fit_smoothed(numbers_below(size), rankings, extra)
+  logs = model.log_strengths().map(((_, log)) => log)
+  order = numbers_below(size).sorted_by(item => -logs[item])
+  contests = contests_of(size, rankings, extra)
+  for cut in 1..size {
+    expect log_upsets(logs, contests, item => order[..cut].has(item))
+      .is_near(log_upsets(logs, contests, item => order[cut..].has(item)), 1e-7)
+  }
+}
+
 test "every lead is the likeliest, however slight the smoothing" (seed: Int, exponent: u8) {
   var rng = random.new(seed)
   size = rng.between(2, 12)
@@ -67,13 +78,12 @@ test "every lead is the likeliest, however slight the smoothing" (seed: Int, exp
   })
 
   for extra in [F64(10).powi(3 - Int(exponent) % 50), 1e-300, 5e-324] {
-    model = PlackettLuce.fit_smoothed(numbers_below(size), rankings, extra)
-    logs = model.log_strengths().map(((_, log)) => log)
-    order = numbers_below(size).sorted_by(item => -logs[item])
-    contests = contests_of(size, rankings, extra)
-    for cut in 1..size {
-      expect log_upsets(logs, contests, item => order[..cut].has(item))
-        .is_near(log_upsets(logs, contests, item => order[cut..].has(item)), 1e-7)
-    }
+    expect_likeliest_leads(size, rankings, extra)
   }
+}
+
+// Here the gradient is all rounding, which mustn't send the log strengths so high that few digits
+// are left for their differences.
+test "leads that are near the rounding of a real win" {
+  expect_likeliest_leads(9, [numbers_below(9), numbers_below(6)], each(1e-15, 1e-16, 1e-17))
 }
