@@ -1,7 +1,7 @@
 // Gives the fits large inputs of awkward shapes. Each takes a second or so if its work is in
 // proportion to its input, and minutes if it's quadratic.
 
-import rankings { PlackettLuce, Problem }
+import rankings { Mallows, PlackettLuce, Problem }
 import tasks
 
 fn check_quickly(what: Str, holds: fn() -> Bool fails Problem) {
@@ -63,7 +63,15 @@ fn smooth_rankings_that_agree() {
   }
 }
 
+fn fit_short_lists_from_the_end_of_a_large_catalog() {
+  size = 1_000_000
+  items = numbers_below(size)
+  lists = List.filled_by(500_000, at => [size - 1 - at % 3, at % 5].list())
+  check_quickly("the noise of short lists", () => Mallows.fit_noise(items, lists).noise > 0.9999)
+}
+
 fn main() {
   warn_about_a_long_chain()
   smooth_rankings_that_agree()
+  fit_short_lists_from_the_end_of_a_large_catalog()
 }
