@@ -3,6 +3,8 @@
 // A pool is a slice with a slot for each position. It's laid out as a search tree, whose root is
 // the middle slot and whose subtrees are the slices on either side.
 
+import cost
+
 pub data Slot {
   is_taken: Bool = false,
   // How many slots of this one's left subtree are taken.
@@ -37,6 +39,7 @@ pub fn nth_free(slots: [Slot], skip: Size) -> Size {
 pub fn taken_before(slots: [Slot], position: Size) -> Size {
   proved require is_valid(slots), position < slots.size
   claim result == taken(slots[..position])
+  claim cost.steps() <= levels(slots.size)
   decreases slots.size
 
   middle = slots.size / 2
@@ -54,6 +57,7 @@ pub fn mark_taken(edit slots: [Slot], position: Size) {
   }
 
   claim taken(slots) == taken(old slots) + 1
+  claim cost.steps() <= levels(slots.size)
   decreases slots.size
 
   middle = slots.size / 2
@@ -68,6 +72,9 @@ pub fn mark_taken(edit slots: [Slot], position: Size) {
 }
 
 pub spec fn taken(slots: [Slot]) -> Int { slots.count(slot => slot.is_taken) }
+
+// The height of a pool's tree.
+pub spec fn levels(size: Size) -> Int { 64 - u64(size).leading_zeros() }
 
 pub spec fn is_valid(slots: [Slot]) -> Bool {
   if slots.size == 0 { return true }

@@ -4,6 +4,7 @@
 // Each place of a ranking *skips* the items that the reference prefers and that haven't been placed
 // yet. Each of those makes one swapped pair. The list of skips is known as a Lehmer code.
 
+import cost
 import ./pool
 
 // Returns the ranking that skips this many items at each place.
@@ -40,6 +41,9 @@ pub fn ranking_of(skips: [Size]) -> List<Size> {
 pub fn count(ranking: [Size]) -> Int {
   proved require ranking.all_distinct(item => item)
   claim result == swapped_pairs(ranking) and result >= 0
+
+  // A short list is cheap, however far down the reference its items are.
+  claim cost.steps() <= 2000 * (1 + ranking.size)
 
   last = ranking.max() else return 0
   var slots = pool.new(last + 1), swaps = 0

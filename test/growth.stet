@@ -68,6 +68,18 @@ fn fit_short_lists_from_the_end_of_a_large_catalog() {
   items = numbers_below(size)
   lists = List.filled_by(500_000, at => [size - 1 - at % 3, at % 5].list())
   check_quickly("the noise of short lists", () => Mallows.fit_noise(items, lists).noise > 0.9999)
+  check_quickly("the reference of short lists", () => {
+    Mallows.fit(items, lists).model().reference()[..3].sorted() == items[size - 3..]
+  })
+
+  check_quickly("a warning about short lists", () => {
+    PlackettLuce.fit(items, lists) is :no_finite_estimate(warning) and warning.winners.size == 8
+  })
+
+  check_quickly("the strengths of short lists", () => {
+    model = PlackettLuce.fit_smoothed(items, lists, 0.5)
+    model.probability([size - 1]) > model.probability([0]) > model.probability([5])
+  })
 }
 
 fn main() {
