@@ -45,14 +45,20 @@ pub fn count(ranking: [Size]) -> Int {
   // A short list is cheap, however far down the reference its items are.
   claim cost.steps() <= 2000 * (1 + ranking.size)
 
-  last = ranking.max() else return 0
-  var slots = pool.new(last + 1), swaps = 0
+  // The pool only has slots for the items that are listed.
+  listed = ranking.sorted()
+  prove is_increasing(listed)
+  var slots = pool.new(listed.size), swaps = 0
   for place, item in ranking {
-    invariant slots.size == last + 1 and holds(slots, ranking[..place])
+    invariant slots.size == listed.size and pool.is_valid(slots)
+    invariant every at, slot in slots { slot.is_taken == ranking[..place].has(listed[at]) }
     invariant swaps == swapped_pairs(ranking[..place])
 
-    swaps += item - pool.taken_before(slots, item)
-    pool.mark_taken(edit slots, item)
+    position = listed.partition_point(other => other < item)
+    prove position < listed.size and listed[position] == item
+    proof skipped_by_slots(ranking[..place], listed, slots, position)
+    swaps += item - pool.taken_before(slots, position)
+    pool.mark_taken(edit slots, position)
   }
 
   swaps
@@ -76,4 +82,26 @@ spec fn holds(slots: [pool.Slot], ranking: [Size]) -> Bool {
     and ranking.all_distinct(item => item)
     and (every item in ranking { item < slots.size })
     and every item, slot in slots { slot.is_taken == ranking.has(item) }
+}
+
+spec fn is_increasing(items: [Size]) -> Bool {
+  every at, item in items {
+    every earlier in items[..at] { earlier < item }
+  }
+}
+
+// An item skips all the better ones, but for those whose slots are taken.
+proof fn skipped_by_slots(above: [Size], listed: [Size], slots: [pool.Slot], position: Int) {
+  require is_increasing(listed), 0 <= position < listed.size == slots.size
+  require every item in above { listed.has(item) }
+  require every at, slot in slots { slot.is_taken == above.has(listed[at]) }
+  claim skipped(above, listed[position]) == listed[position] - pool.taken(slots[..position])
+  decreases position
+
+  from = if position == 0 { 0 } else { listed[position - 1] + 1 }
+  prove every better in from..listed[position] { not above.has(better) }
+  if position > 0 { skipped_by_slots(above, listed, slots, position - 1) }
+  range_list_join(0, from, listed[position])
+  prove range_list(from, listed[position]).count(better => not above.has(better))
+    == listed[position] - from
 }
