@@ -219,9 +219,11 @@ pub fn PlackettLuce.fit_smoothed(
   from_fitted(items, smoothing.likeliest_logs(items.size, observed, extra_wins))
 }
 
-fn from_fitted<Item: Key + Copy + Owned>(items: [Item], logs: [F64]) -> PlackettLuce<Item>
-    fails Problem {
-  claim if succeeds { result.items() == items }
+fn from_fitted<Item: Key + Copy + Owned>(items: [Item], logs: [F64]) -> PlackettLuce<Item> {
+  claim result.items() == items
 
-  PlackettLuce<Item>.from_log_strengths(List.filled_by(items.size, at => (items[at], logs[at])))
+  pairs = List.filled_by(items.size, at => (items[at], logs[at]))
+  PlackettLuce<Item>.from_log_strengths(pairs) catch _ {
+    panic("the items were checked, and fitted log strengths are finite")
+  }
 }
