@@ -47,15 +47,12 @@ pub fn count(ranking: [Size]) -> Int {
 
   // The pool only has slots for the items that are listed.
   listed = ranking.sorted()
-  prove is_increasing(listed)
   var slots = pool.new(listed.size), swaps = 0
   for place, item in ranking {
-    invariant slots.size == listed.size and pool.is_valid(slots)
     invariant every at, slot in slots { slot.is_taken == ranking[..place].has(listed[at]) }
-    invariant swaps == swapped_pairs(ranking[..place])
+    invariant swaps == swapped_pairs(ranking[..place])  // Each place adds the items that it skips.
 
     position = listed.partition_point(other => other < item)
-    prove position < listed.size and listed[position] == item
     proof skipped_by_slots(ranking[..place], listed, slots, position)
     swaps += item - pool.taken_before(slots, position)
     pool.mark_taken(edit slots, position)
@@ -101,7 +98,6 @@ proof fn skipped_by_slots(above: [Size], listed: [Size], slots: [pool.Slot], pos
   from = if position == 0 { 0 } else { listed[position - 1] + 1 }
   prove every better in from..listed[position] { not above.has(better) }
   if position > 0 { skipped_by_slots(above, listed, slots, position - 1) }
-  range_list_join(0, from, listed[position])
   prove range_list(from, listed[position]).count(better => not above.has(better))
     == listed[position] - from
 }

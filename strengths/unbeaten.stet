@@ -25,11 +25,6 @@ pub fn smallest_group(size: Size, rankings: [List<Size>]) -> List<Size> {
   counts = counts_above(best)
   var depth = 1
   loop {
-    invariant 1 <= depth <= size + 1
-    invariant every item in 0..size {
-      if always_wins(item, rankings) { depth == 1 }
-    }
-
     invariant every other: Group {
       if is_unbeaten(other.members, rankings) {
         every ranking in rankings { fills(other.members, ranking, depth) }
@@ -43,25 +38,11 @@ pub fn smallest_group(size: Size, rankings: [List<Size>]) -> List<Size> {
     // An item that always wins is alone in first place.
     prove every item in 0..size {
       if always_wins(item, rankings) { group == [item] }
-    } by {
-      prove if always_wins(item, rankings) {
-        group.has(item) and every member in group { member == item }
-      }
     }
 
     // Every unbeaten group fills the first `depth` places, so it has all of these items.
     prove is_within_every_unbeaten(group, rankings) by {
       prove every item in group { item < size and is_above(best[item], depth) }
-      prove every item in group {
-        best[item] is some(place)
-          and any ranking in rankings { place < ranking.size and ranking[place] == item }
-      }
-
-      prove every item in group {
-        any ranking in rankings {
-          any place, listed in ranking { place < depth and listed == item }
-        }
-      }
     }
 
     if counts[depth] <= depth {
@@ -118,7 +99,6 @@ fn counts_above(best: [Size?]) -> List<Size> {
 
   var counts = List.filled(best.size + 2, Size(0))
   for item, best_place in best {
-    invariant counts.size == best.size + 2
     invariant every depth, count in counts {
       count == best[..item].count(place => place == depth - 1)
     }
