@@ -7,6 +7,8 @@
   but it's a float and not a fraction.
 - **Is the desired number of swapped pairs for each draw?** We take it to be the mean over full
   rankings, since no noise level gives the same number each time.
+- **May fitting a reference take minutes?** `Mallows.fit` searches until no single move helps, which
+  is slow for many thousands of listed items. It could instead stop early with a rougher order.
 
 ## Rules that must always hold
 1. No ranking repeats an item, or has one that I didn't supply.
@@ -23,7 +25,8 @@
   takes one for each item, even if it's top-only.
 - In a Mallows draw, a smaller number picks an item that the reference prefers. In a draw from
   strengths, items get their numbers in the order given, and the lowest `-ln(1 - number) / strength`
-  comes first, with ties in that order.
+  comes first, with ties in that order. A number of 0 counts as about 2e-308, so of two items that
+  both get 0, the stronger comes first.
 - Asking for more places than there are items gives all of them.
 - A strength of 0 is refused. Leave the item out instead.
 - Fitting ignores empty rankings, and fails if there are no others.

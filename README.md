@@ -38,7 +38,8 @@ a Map's key. A shorter list is **top-only**: the items that it leaves out came b
 lists. Every call that takes rankings accepts both kinds.
 
 The package has no randomness of its own. `random` is your function, which returns a number that's
-at least 0 and less than 1. Bad input fails with a `Problem` that says what was wrong.
+at least 0 and less than 1. Bad input fails with a `Problem` that says what was wrong, except
+that `count` is a `Size`, so passing a negative one panics.
 
 | On both models | |
 |-|-|
@@ -63,8 +64,10 @@ at least 0 and less than 1. Bad input fails with a `Problem` that says what was 
 | `fit_smoothed(items, rankings, extra_wins)` | Always gives finite strengths, by crediting each item with some extra wins, such as 0.5. |
 
 Drawing a million items takes about a second. Fitting a thousand rankings of a thousand items takes
-a few seconds with either model. `Mallows.fit` compares every pair of listed items, so 50,000 of
-them take about 40 seconds.
+a few seconds with either model, or up to about 15 with `Mallows.fit` if they're close to random.
+`Mallows.fit` compares every pair of listed items, and does so more often the more the rankings
+disagree. With a handful of rankings of 10,000 items, it takes about 3 seconds if they mostly agree,
+and up to a minute if they're random. 50,000 items take a minute or two even if they mostly agree.
 
 ## What's proved
 The proofs are checked for items that are Ints. Except where it says so, they don't rule out a panic
@@ -97,6 +100,11 @@ or a call that never ends.
 - A model from `PlackettLuce.fit` or `fit_smoothed` has the given items, in that order. That the
   search for its strengths succeeds is only tested.
 
+**Speed**
+- Once the items have been looked up, the work of counting a ranking's swapped pairs is limited by
+  its own length, however long the reference is. That of finding an unbeaten group is in proportion
+  to the input. The speed of a whole call is only tested.
+
 ## What's only tested
 - The values of the probabilities, against sums over every order of a few items, and for Mallows
   against a plain product for up to 255. So is that `probability` keeps the order of
@@ -107,7 +115,9 @@ or a call that never ends.
 - That a `:likeliest` reference is the best, against a plain exact search, on a hard case of each
   size from 5 to 16, on generated ones of 5 and 9 items, and on a long order made of small tangles.
 - That a fitted noise and fitted strengths are the likeliest, and that `extra_wins` counts as that
-  many more rankings, for whole numbers and fractions.
+  many more rankings, for whole numbers and fractions, down to the smallest float.
+- That the fits finish promptly on long rankings that almost agree (strengths only), and on short
+  lists from a million items.
 - Which `Problem` a refusal gives, and its words. No test reaches `:not_converged`, since we know of
   no input that causes it.
 
