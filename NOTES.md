@@ -1,14 +1,7 @@
 # Notes
 
 ## Open questions about the spec
-- **What is a partial list?** We take it to be a top-only ranking: the items that it leaves out came
-  below all that it lists. It isn't the result of a match that the others didn't take part in.
-- **How exact is an exact probability?** It comes from the model's formula, and not from sampling,
-  but it's a float and not a fraction.
-- **Is the desired number of swapped pairs for each draw?** We take it to be the mean over full
-  rankings, since no noise level gives the same number each time.
-- **May fitting a reference take minutes?** `Mallows.fit` searches until no single move helps, which
-  is slow for many thousands of listed items. It could instead stop early with a rougher order.
+None.
 
 ## Rules that must always hold
 1. No ranking repeats an item, or has one that I didn't supply.
@@ -17,8 +10,17 @@
 4. Rankings are drawn as often as their probabilities say, and those add up to 1.
 5. If an unbeaten item's strength has no finite estimate, I get a warning and not a made-up number.
 6. The same random numbers give me the same ranking, in later versions too.
+7. Missing a contest never counts as a loss or a win, and a draw among a field has only that field's
+   items.
+8. Fitting strengths to contests warns exactly when there's no single finite estimate of their ratios.
+9. When every field has all the items, I get the answers that the rankings alone give, up to rounding
+   in fitted numbers.
+10. The order in which I list a field never matters.
 
 ## Other rules that a user would notice
+- A short list without a field is top-only. Probabilities are floats from the model's formula, and
+  the desired number of swapped pairs is a mean over full rankings.
+- Fitting a reference never stops early, even if many thousands of items take minutes.
 - Rule 3 compares rankings of the same length. A top-only ranking's swapped pairs include those
   between a listed item and one that's left out, but not those between two that are left out.
 - A Mallows draw takes one random number for each place, even with zero noise. A draw from strengths
@@ -36,3 +38,12 @@
 - If several groups are unbeaten, the warning's winners are the smallest.
 - The fewer the `extra_wins`, the longer an unbeaten item's lead, without limit. If `strengths()` then
   rounds the weakest to 0, `log_strengths()` still has them.
+- A narrowed model is one built from just the field's items, in the original model's order, with the
+  same noise or strengths. Its cost depends only on the field's size.
+- If the items fall into parts where nobody beat anybody in another part, fitting strengths to
+  contests warns that they were never compared, even if a group is unbeaten too. The parts are as
+  fine as possible, in order of their first items. An item that never took part is a part alone.
+- Of equally small unbeaten groups, the winners are the one with the earliest item. Both warnings
+  list items in the order given.
+- With contests too, an extra win is a win over all the items.
+- Contests are checked in order, each one's field before its ranking, even if the ranking is empty.
