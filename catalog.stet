@@ -58,6 +58,11 @@ pub fn Catalog.positions_of(self, ranking: [Item]) -> List<Size> fails Problem {
   positions
 }
 
+// Checks a caller's field, and returns a catalog of just its items, in this one's order.
+pub fn Catalog.narrowed(self, field: [Item]) -> Catalog<Item> fails Problem {
+  Catalog.new(@items_at(@positions_of(field).sorted()))
+}
+
 // Checks the rankings that a model is to be fitted to, and returns them as positions.
 pub fn Catalog.observations(self, rankings: [List<Item>]) -> List<List<Size>> fails Problem {
   claim succeeds == can_fit(@items, rankings)

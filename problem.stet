@@ -1,7 +1,7 @@
 // Why a call failed.
 pub type Problem =
   | repeated_item(Size)  // The item at this index is also earlier in its list.
-  | unknown_item(Size)   // The item at this index of a ranking isn't one of the model's.
+  | unknown_item(Size)   // The item at this index of a ranking or a field isn't one of the model's.
   | bad_noise(F64)
   | bad_strength(Size)  // The index of the strength.
   | bad_random_number(F64)

@@ -108,6 +108,11 @@ fn from_catalog<Item: Key + Copy + Owned>(
 
 pub fn Mallows.reference(self) -> [Item] { @catalog.items }
 
+// Returns the model of just the field's items, in the reference's order and with the same noise.
+pub fn Mallows.narrowed(self, field: [Item]) -> Mallows<Item> fails Problem {
+  from_catalog(@catalog.narrowed(field), @noise)
+}
+
 // Returns the mean number of swapped pairs in a full ranking.
 pub fn Mallows.expected_swaps(self) -> F64 {
   mean_swaps(@noise, @reference().size, one_full_ranking(@reference().size))

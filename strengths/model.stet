@@ -46,6 +46,13 @@ pub fn PlackettLuce.log_strengths(self) -> List<(Item, F64)> {
   List.filled_by(@logs.size, position => (@items()[position], @logs[position]))
 }
 
+// Returns the model of just the field's items, in this one's order and with the same strengths.
+pub fn PlackettLuce.narrowed(self, field: [Item]) -> PlackettLuce<Item> fails Problem {
+  catalog = @catalog.narrowed(field)
+  logs = @catalog.positions_of(catalog.items).map(position => @logs[position])
+  PlackettLuce { catalog, logs }
+}
+
 // Draws a ranking of all the items, best first. It calls `random` once for each item, for a number
 // that's at least 0 and less than 1.
 pub fn PlackettLuce.draw(self, random: fn() -> F64) -> List<Item> fails Problem {

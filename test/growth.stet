@@ -82,7 +82,19 @@ fn fit_short_lists_from_the_end_of_a_large_catalog() {
   })
 }
 
+fn narrow_a_large_catalog() {
+  size = 1_000_000
+  near = Mallows.new(numbers_below(size), 0.5)
+  strong = PlackettLuce.new(numbers_below(size).map(item => (item, 1.0)))
+  check_quickly("narrowing a large catalog", () => numbers_below(100_000).all(item => {
+    field = [size - 1 - item, item]
+    near.narrowed(field).probability(field).is_near(1.0 / 3.0, 1e-12)
+      and strong.narrowed(field).draw(() => 0.5) == field.reversed()
+  }))
+}
+
 fn main() {
+  narrow_a_large_catalog()
   warn_about_a_long_chain()
   smooth_rankings_that_agree()
   fit_short_lists_from_the_end_of_a_large_catalog()
