@@ -33,6 +33,8 @@ pub fn Catalog.items_at(self, positions: [Size]) -> List<Item> {
   positions.map(position => @items[position])
 }
 
+pub fn Catalog.position_of(self, item: Item) -> Size? { @positions.get(item) }
+
 // Checks a caller's ranking, and returns the position of each of its items.
 pub fn Catalog.positions_of(self, ranking: [Item]) -> List<Size> fails Problem {
   claim succeeds == (ranking.all_distinct(item => item) and ranking.all(item => @items.has(item)))

@@ -5,10 +5,12 @@
 //     ranking = model.draw(() => rng.float())
 //
 // A ranking is a list of items, best first. One that's shorter than the model's list is top-only,
-// and says that the items it leaves out came below all the others.
+// and says that the items it leaves out came below all the others. If they didn't take part, narrow
+// the model to the field that did, or fit it to contests.
 
 pub module
 
+import ./contest
 import ./mallows/model as mallows
 import ./mallows/noise
 import ./problem
@@ -21,3 +23,5 @@ pub type PlackettLuce<Item: Key + Copy + Owned> = strengths.PlackettLuce<Item>
 pub type StrengthFit<Item: Key + Copy + Owned> = strengths.StrengthFit<Item>
 pub type Unbeaten<Item: Key + Copy + Owned> = strengths.Unbeaten<Item>
 pub type Problem = problem.Problem
+pub type Contest<Item: Key + Copy + Owned> = contest.Contest<Item>
+pub type BadContest = contest.BadContest

@@ -1,4 +1,5 @@
 import ../catalog { Catalog, can_fit }
+import ../contest { BadContest, Contest, outcomes_of }
 import ../orders/swaps
 import ../problem { Problem }
 import ../uniform { Uniform }
@@ -54,6 +55,24 @@ pub fn Mallows.fit_noise(reference: [Item], rankings: [List<Item>]) -> Mallows<I
   }
 
   from_catalog(catalog, noise_for_swaps(F64(observed_swaps), reference.size, filled))
+}
+
+// Like `fit_noise`, but each contest is judged by the model narrowed to its field.
+pub fn Mallows.fit_noise_to_contests(reference: [Item], contests: [Contest<Item>]) -> Mallows<Item>
+    fails Problem | BadContest {
+  catalog = Catalog.new(reference)
+  outcomes = outcomes_of(catalog, contests)
+
+  // A place's swaps depend only on how many items are left. So a small field's places count as the
+  // last ones of the largest field.
+  largest = outcomes.map(outcome => outcome.field_size()).max() else panic("there's a contest")
+  var observed_swaps = 0, filled = List.filled(largest, Size(0))
+  for outcome in outcomes {
+    observed_swaps += swaps.count_among(outcome.ranking, outcome.field().sorted())
+    for place in 0..outcome.ranking.size { filled[largest - outcome.field_size() + place] += 1 }
+  }
+
+  from_catalog(catalog, noise_for_swaps(F64(observed_swaps), largest, filled))
 }
 
 // The model that `Mallows.fit` found.

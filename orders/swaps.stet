@@ -61,6 +61,11 @@ pub fn count(ranking: [Size]) -> Int {
   swaps
 }
 
+// Like `count`, but only for the pairs within a sorted field, which has all of the ranking's items.
+pub fn count_among(ranking: [Size], field: [Size]) -> Int {
+  count(ranking.map(item => field.partition_point(other => other < item)))
+}
+
 // The number of items that the reference prefers to this one, and that aren't ranked above it.
 pub spec fn skipped(above: [Size], item: Int) -> Int {
   range_list(0, item).count(better => not above.has(better))

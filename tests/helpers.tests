@@ -1,4 +1,5 @@
 import random
+import rankings { Contest }
 
 // The largest float that's less than 1.
 pub const almost_one = 0.9999999999999999
@@ -66,4 +67,47 @@ pub fn rankings_from(size: Size, first: Sketch, rest: [Sketch]) -> List<List<Int
   }
 
   rankings
+}
+
+// Each letter is an item.
+pub fn letters(text: Str) -> List<Text> { text.char_list().map(letter => "{letter}") }
+
+pub fn among(field: Str, ranking: Str) -> Contest<Text> {
+  Contest { field: letters(field), ranking: letters(ranking) }
+}
+
+// In "ab ca", a defeats b, and then c defeats a.
+pub fn matches(results: Str) -> List<Contest<Text>> {
+  results.words().map(pair => among(pair, pair))
+}
+
+pub fn defeat(winner: Int, loser: Int) -> Contest<Int> {
+  Contest { field: [winner, loser], ranking: [winner, loser] }
+}
+
+// Each number defeats the next twice, and is defeated by it once.
+pub fn ladder(size: Size) -> List<Contest<Int>> {
+  numbers_below(size - 1).flat_map(at => {
+    [defeat(at, at + 1), defeat(at, at + 1), defeat(at + 1, at)].list()
+  })
+}
+
+// Makes contests among the numbers below `size`, with fields of up to `largest`. The first lists an
+// item, but the others' rankings and fields may be empty.
+pub fn random_contests(
+  edit rng: random.Rng,
+  size: Size,
+  count: Size,
+  largest: Size,
+) -> List<Contest<Int>> {
+  List.filled_by(count, index => {
+    least = Int(index == 0)
+    field = rng.sample(numbers_below(size), rng.between(least, min(size, largest)))
+    Contest { ranking: rng.sample(field, rng.between(least, field.size)), field }
+  })
+}
+
+pub fn with_full_fields(size: Size, rankings: [List<Int>]) -> List<Contest<Int>> {
+  var rng = random.new(1)
+  rankings.map(ranking => Contest { field: rng.sample(numbers_below(size), size), ranking })
 }
