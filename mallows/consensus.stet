@@ -5,26 +5,20 @@
 // groups that no majority wants to mix. If every group is small enough to solve exactly, the whole
 // order is the best.
 
+import ./votes { Votes }
+
 // Solving a group takes about 20 ms at this size, and twice as long for each extra item.
 const largest_exact_group = 16
 
 pub data Consensus { order: List<Size>, is_best: Bool }
 
-// The rankings are of the numbers below `size`, and so is the result.
-pub fn find(size: Size, rankings: [List<Size>]) -> Consensus {
-  claim is_order(result.order, size)
-  claim if size <= largest_exact_group { result.is_best }
+pub fn find(votes: Votes) -> Consensus {
+  proved require is_order(votes.guess, votes.guess.size), votes.listed <= votes.guess.size
+  claim is_order(result.order, votes.guess.size)
+  claim if votes.listed <= largest_exact_group { result.is_best }
 
-  scores = borda_scores(size, rankings)
-  guess = List.filled_by(size, item => Size(item)).sorted_by(item => -scores[item])
-
-  // An item that's never listed belongs at the end. The rest are numbered by their places in the
-  // guess, so that the search takes no longer in a large catalog.
-  listed = scores.count(score => score > 0)
-  var places = List.filled(size, Size(0))
-  for place, item in guess { places[item] = place }
-  votes = Votes.new(listed, rankings.map(ranking => ranking.map(item => places[item])))
-
+  guess = votes.guess
+  listed = votes.listed
   var order = List.filled_by(listed, item => Size(item)), is_best = true
   while move_each_item(votes, edit order) {}
   for (start, end) in groups(votes, order) {
@@ -43,48 +37,6 @@ pub fn find(size: Size, rankings: [List<Size>]) -> Consensus {
 // Whether it has each of the numbers below `size` once.
 pub spec fn is_order(order: [Size], size: Int) -> Bool {
   order.size == size and order.all_distinct(item => item) and every item in order { item < size }
-}
-
-// An item's score is its wins less its losses over all pairs, counted up from an item that's never
-// listed. So it's positive for all the others.
-fn borda_scores(size: Size, rankings: [List<Size>]) -> List<Int> {
-  claim result.size == size
-
-  var scores = List.filled(size, 0)
-  for ranking in rankings {
-    for place, item in ranking { scores[item] += (size - 1 - place) - place + ranking.size }
-  }
-
-  scores
-}
-
-data Mention { ranking: Size, place: Size }
-
-// The rankings, and where each item comes in them.
-type Votes { rankings: List<List<Size>>, mentions: List<List<Mention>> }
-
-fn Votes.new(size: Size, take rankings: List<List<Size>>) -> Votes {
-  var mentions = List.filled(size, List<Mention>())
-  for index, ranking in rankings {
-    for place, item in ranking { mentions[item].push(Mention { ranking: index, place }) }
-  }
-
-  Votes { rankings, mentions }
-}
-
-// For each rival, returns how many more rankings put this item above it than below it. This is
-// worked out each time, since a table of all the pairs wouldn't fit in memory for a long list.
-fn Votes.margins(self, item: Size) -> List<Int> {
-  // A ranking that lists just one of the two prefers that one, and one that lists both cancels out.
-  mentions = @mentions[item]
-  var margins = @mentions.map(rival_mentions => mentions.size - rival_mentions.size)
-  for mention in mentions {
-    ranking = @rankings[mention.ranking]
-    for rival in ranking[..mention.place] { margins[rival] -= 1 }
-    for rival in ranking[mention.place + 1..] { margins[rival] += 1 }
-  }
-
-  margins
 }
 
 // Moves each item in turn to the place where it agrees most with the votes, and returns whether any

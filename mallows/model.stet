@@ -8,6 +8,7 @@ import ./noise {
   LogNoise, LogTotal, Noise, log_totals, log_weight, mean_swaps, more_swaps_weigh_no_more,
   noise_for_swaps, pick_skip,
 }
+import ./votes { Votes }
 
 // Rankings near a reference order. Each pair that's swapped multiplies a ranking's probability by
 // the noise, so 0 always gives the reference, and 1 makes every order equally likely.
@@ -75,7 +76,7 @@ pub fn Mallows.fit_noise_to_contests(reference: [Item], contests: [Contest<Item>
   from_catalog(catalog, noise_for_swaps(F64(observed_swaps), largest, filled))
 }
 
-// The model that `Mallows.fit` found.
+// The model that `Mallows.fit` or `fit_to_contests` found.
 pub type MallowsFit<Item: Key + Copy + Owned> =
   | likeliest(Mallows<Item>)    // No reference and noise make the rankings likelier.
   | approximate(Mallows<Item>)  // Moving one item wouldn't help, but moving several might.
@@ -105,9 +106,18 @@ pub fn Mallows.fit(items: [Item], rankings: [List<Item>]) -> MallowsFit<Item> fa
   claim if succeeds and items.size <= 16 { result is :likeliest(_) }
 
   catalog = Catalog.new(items)
-  found = consensus.find(items.size, catalog.observations(rankings))
+  found = consensus.find(Votes.of_rankings(items.size, catalog.observations(rankings)))
   proof pigeonhole_in_range(found.order, position => position, 0, items.size)
   model = Mallows<Item>.fit_noise(catalog.items_at(found.order), rankings)
+  if found.is_best { :likeliest(model) } else { :approximate(model) }
+}
+
+// Like `fit`, but each contest is judged by the model narrowed to its field.
+pub fn Mallows.fit_to_contests(items: [Item], contests: [Contest<Item>]) -> MallowsFit<Item>
+    fails Problem | BadContest {
+  catalog = Catalog.new(items)
+  found = consensus.find(Votes.of_contests(items.size, outcomes_of(catalog, contests)))
+  model = Mallows<Item>.fit_noise_to_contests(catalog.items_at(found.order), contests)
   if found.is_best { :likeliest(model) } else { :approximate(model) }
 }
 

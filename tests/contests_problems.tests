@@ -3,11 +3,12 @@
 import rankings { BadContest, Contest, Mallows, Problem }
 import ./helpers { among, letters }
 
-type Fit = noise
+type Fit = noise | reference
 
 fn Fit.run(self, items: Str, contests: [Contest<Text>]) fails Problem | BadContest {
   match self {
     :noise => _ = Mallows.fit_noise_to_contests(letters(items), contests)
+    :reference => _ = Mallows.fit_to_contests(letters(items), contests)
   }
 }
 

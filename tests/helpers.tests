@@ -1,5 +1,5 @@
 import random
-import rankings { Contest }
+import rankings { Contest, PlackettLuce }
 
 // The largest float that's less than 1.
 pub const almost_one = 0.9999999999999999
@@ -110,4 +110,16 @@ pub fn random_contests(
 pub fn with_full_fields(size: Size, rankings: [List<Int>]) -> List<Contest<Int>> {
   var rng = random.new(1)
   rankings.map(ranking => Contest { field: rng.sample(numbers_below(size), size), ranking })
+}
+
+// 3,000 races of 4 among 12 runners. The lower its number, the stronger a runner is, and the less
+// often it enters.
+pub fn races_that_the_strong_avoid() -> List<Contest<Int>> {
+  var rng = random.new(3)
+  speed = PlackettLuce.from_log_strengths(numbers_below(12).map(at => (at, -F64(at))))
+  keenness = PlackettLuce.from_log_strengths(numbers_below(12).map(at => (at, 0.2 * F64(at))))
+  List.filled_by(3000, _ => {
+    field = keenness.draw_top(4, () => rng.float())
+    Contest { ranking: speed.narrowed(field).draw(() => rng.float()), field }
+  })
 }

@@ -1,0 +1,73 @@
+import random
+import rankings { Contest, Mallows }
+import ./helpers {
+  all_rankings, among, letters, matches, numbers_below, plain_swapped_pairs,
+  races_that_the_strong_avoid, random_contests, rotations, with_full_fields,
+}
+
+fn total_swaps(reference: [Int], contests: [Contest<Int>]) -> Int {
+  contests.sum(contest => {
+    plain_swapped_pairs(reference.filter(item => contest.field.has(item)), contest.ranking)
+  })
+}
+
+test "a reference is fitted to matches" {
+  fit = Mallows.fit_to_contests(letters("cba"), matches("ab ab ba bc bc bc cb"))
+  expect fit is :likeliest(model) and model.reference() == ["a", "b", "c"]
+  expect fit.model().noise.is_near(0.4, 1e-12)
+}
+
+test "strong runners who seldom enter still lead the reference" {
+  fit = Mallows.fit_to_contests(numbers_below(12).reversed(), races_that_the_strong_avoid())
+  expect fit.model().reference() == numbers_below(12)
+}
+
+test "items that no contest lists go last in the order given, whether or not they took part" {
+  contests = [among("abce", "ca"), among("ab", "a"), among("cd", "cd"), among("cd", "cd")]
+  expect Mallows.fit_to_contests(letters("bfeadc"), contests).model().reference()
+    == letters("cadbfe")
+}
+
+test "no order has fewer swaps in the contests than the fitted reference" (seed: Int, count: u8) {
+  var rng = random.new(seed)
+  contests = random_contests(edit rng, 5, 1 + Int(count) % 12, 4)
+  :likeliest(model) = Mallows.fit_to_contests(numbers_below(5), contests) else panic("it's exact")
+  fewest = all_rankings(5, 5).map(order => total_swaps(order, contests)).min()
+  expect total_swaps(model.reference(), contests) == fewest
+  expect model.noise == Mallows.fit_noise_to_contests(model.reference(), contests).noise
+}
+
+test "only the listed items count toward the 16" {
+  listed = each(16, 17)
+  contests = rotations(listed).map(ranking => Contest { field: numbers_below(25), ranking })
+  expect (Mallows.fit_to_contests(numbers_below(30), contests) is :likeliest(_)) == (listed == 16)
+}
+
+test "moving one item doesn't improve an approximate fit to contests" {
+  var rng = random.new(each(0..3))
+  contests = random_contests(edit rng, 24, 80, 6)
+  :approximate(model) =
+    Mallows.fit_to_contests(numbers_below(24), contests) else panic("it's a tangle")
+  swaps = total_swaps(model.reference(), contests)
+  for from in 0..24 {
+    for to in 0..24 {
+      var order = copy model.reference()
+      item = order.remove(from)
+      order.insert(to, item)
+      expect total_swaps(order, contests) >= swaps
+    }
+  }
+}
+
+test "full fields give the reference that their rankings do, even among ties" (seed: Int) {
+  var rng = random.new(seed)
+  for size in [3, 8, 40] {
+    items = rng.sample(numbers_below(size), size)
+    rankings = List.filled_by(rng.between(1, 6), _ => rng.sample(items, rng.between(1, size)))
+    expected = Mallows.fit(items, rankings)
+    fit = Mallows.fit_to_contests(items, with_full_fields(size, rankings))
+    expect fit.model().reference() == expected.model().reference()
+    expect fit.model().noise == expected.model().noise
+    expect (fit is :likeliest(_)) == (expected is :likeliest(_))
+  }
+}
