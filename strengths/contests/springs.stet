@@ -1,0 +1,108 @@
+// Roughly works out how far some forces would move items that are joined by springs. That's a
+// linear system whose matrix is a graph's Laplacian.
+//
+// The items are removed one at a time, as in Gaussian elimination. To be exact, that would join all
+// of an item's neighbors to each other, and fill the graph with springs. So it joins them by a
+// random tree that's as stiff on average (Kyng and Sachdeva's approximate Cholesky factorization).
+// The answer is close whatever the graph's shape, and however much the springs differ.
+
+import math
+import random
+
+pub data Spring { from: Size, to: Size, stiffness: F64 }
+
+// A spring, as seen from the end that's removed first.
+data Neighbor { item: Size, stiffness: F64 }
+
+// An item with the neighbors that it had when it was removed, and their total stiffness.
+data Removal { item: Size, neighbors: List<Neighbor>, stiffness: F64 }
+
+// The last item is never removed, and stays still.
+pub type Network { removals: List<Removal> }
+
+// The springs have to connect all the numbers below `size`.
+pub fn Network.new(size: Size, springs: [Spring]) -> Network {
+  var rng = random.new(0)  // A fixed seed gives the same input the same fit.
+  order = fewest_springs_first(size, springs, edit rng)
+  var waiting = Waiting {
+    turns: List.filled(size, Size(0)),
+    neighbors: List.filled(size, List<Neighbor>()),
+  }
+
+  for turn, item in order { waiting.turns[item] = turn }
+  for spring in springs { waiting.add(spring) }
+
+  removals = order[..size - 1].map(item => waiting.remove(item, edit rng))
+  Network { removals }
+}
+
+// Returns how far each item moves under these forces, which add up to 0.
+pub fn Network.moves(self, forces: [F64]) -> List<F64> {
+  var loads = copy forces
+  for removal in @removals {
+    stretch = loads[removal.item] / removal.stiffness
+    for neighbor in removal.neighbors { loads[neighbor.item] += neighbor.stiffness * stretch }
+  }
+
+  var moves = List.filled(forces.size, 0.0)
+  for removal in reverse @removals {
+    pull = math.sum_of(removal.neighbors, neighbor => neighbor.stiffness * moves[neighbor.item])
+    moves[removal.item] = (loads[removal.item] + pull) / removal.stiffness
+  }
+
+  moves
+}
+
+fn fewest_springs_first(size: Size, springs: [Spring], edit rng: random.Rng) -> List<Size> {
+  var counts = List.filled(size, 0), order = List.filled_by(size, item => Size(item))
+  for spring in springs {
+    counts[spring.from] += 1
+    counts[spring.to] += 1
+  }
+
+  rng.shuffle(edit order)
+  order.sorted_by(item => counts[item])
+}
+
+// The springs between the items that haven't had their turn to be removed.
+type Waiting { turns: List<Size>, neighbors: List<List<Neighbor>> }
+
+fn Waiting.add(edit self, spring: Spring) {
+  Spring { from, to, stiffness } = spring
+  (first, second) = if @turns[from] < @turns[to] { (from, to) } else { (to, from) }
+  @neighbors[first].push(Neighbor { item: second, stiffness })
+}
+
+fn Waiting.remove(edit self, item: Size, edit rng: random.Rng) -> Removal {
+  neighbors = merged(replace(edit @neighbors[item], [])).sorted_by(neighbor => -neighbor.stiffness)
+
+  // Each neighbor is joined to a stiffer one, which is picked in proportion to its stiffness.
+  var totals = List<F64>(), total = 0.0
+  stiffness = math.sum_of(neighbors, neighbor => neighbor.stiffness)
+  for at, neighbor in neighbors {
+    if at > 0 {
+      point = rng.float() * total
+      partner = neighbors[totals.partition_point(so_far => so_far < point)]
+      @add(Spring {
+        from: neighbor.item,
+        to: partner.item,
+        stiffness: neighbor.stiffness * (total / stiffness),
+      })
+    }
+
+    total += neighbor.stiffness
+    totals.push(total)
+  }
+
+  Removal { item, neighbors, stiffness }
+}
+
+// Springs to the same item act as one.
+fn merged(neighbors: [Neighbor]) -> List<Neighbor> {
+  var totals = Map<Size, F64>()
+  for neighbor in neighbors {
+    totals.get_or_insert(neighbor.item, 0.0) += neighbor.stiffness
+  }
+
+  totals.map((item, stiffness) => Neighbor { item, stiffness })
+}
