@@ -1,0 +1,150 @@
+// What Newton's method needs to know about the log likelihood of some contests, at one guess of the
+// log strengths.
+//
+// Each entrant heads a *pool* of itself and the entrants after it in its contest. The curvature is
+// that of a spring from each entrant to the mean of the rest of its pool, weighted by strength. So
+// the work is in proportion to the fields' sizes, and not to the number of pairs in them.
+
+import /contest { Outcome }
+import ../likelihood { Split, join_pool }
+import ../total { Total }
+import ./springs { Spring }
+
+// The entrants of all the contests are kept in one list, with each contest's listed ones first.
+pub data Entrant {
+  item: Size,
+  wins: F64,  // How many times its contest counts, or 0 if it isn't listed.
+  is_last: Bool,
+}
+
+// Returns the entrants of a contest that counts `weight` times.
+pub fn entrants_of(outcome: Outcome, weight: F64) -> List<Entrant> {
+  if outcome.ranking.is_empty() { return [] }
+  field = outcome.field()
+  List.filled_by(field.size, place => Entrant {
+    item: field[place],
+    wins: if place < outcome.ranking.size { weight } else { 0.0 },
+    is_last: place == field.size - 1,
+  })
+}
+
+// The rival is the strongest of the rest of the pool. A last entrant is its own rival, and its
+// `split.rest` is 0, so nothing that's passed from pool to pool reaches another contest.
+data Pool { split: Split, wins: F64, rival: Size }
+
+fn pools_of(logs: [F64], entrants: [Entrant]) -> List<Pool> {
+  var pools = List<Pool>(), total = Total {}, rival = Size(0)
+  pools.reserve(entrants.size)
+  for entrant in reverse entrants {
+    item = entrant.item
+    if entrant.is_last { (total, rival) = (Total {}, item) }
+    pools.push(Pool { split: join_pool(edit total, item, logs[item]), wins: entrant.wins, rival })
+    if logs[item] > logs[rival] { rival = item }
+  }
+
+  pools.reverse()
+  pools
+}
+
+// A huge upset pulls hard on a spring that's almost slack. This much stiffness for each unit of
+// pull keeps the pull's rounding from causing a long step.
+const least_stiffness = 1e-10
+
+pub type Derivatives {
+  pub readonly logs: List<F64>,
+  pub readonly gradient: List<F64>,
+  pub readonly tension: F64,  // The total size of the pulls that the gradient was added up from.
+  pools: List<Pool>,
+  stiffnesses: List<F64>,
+}
+
+// A group may have a million results among its members, and be held in place by a millionth of a
+// win. So each pull is added to one item and taken from its rival, in sums that keep their rounding
+// errors. The results within a group then cancel out.
+pub fn Derivatives.new(take logs: List<F64>, entrants: [Entrant]) -> Derivatives {
+  pools = pools_of(logs, entrants)
+  var sums = List.filled(logs.size, Sum {}), stiffnesses = List.filled(pools.size, 0.0)
+
+  // `owed` is how many of the places so far were expected to go to the entrants that are left.
+  var owed = 0.0, tension = 0.0
+  for at, pool in pools {
+    Split { item, share, rest } = pool.split
+    surplus = pool.wins * rest - owed * share
+    owed = (owed + pool.wins) * rest
+    if item == pool.rival { continue }
+
+    // The strongest of a pool has been handed the surplus of everyone above, and hands that on too.
+    pull = if logs[item] > logs[pool.rival] { owed } else { surplus }
+    sums[item].add(pull)
+    sums[pool.rival].add(-pull)
+    tension += pull.abs()
+    stiffnesses[at] = max(owed * share, least_stiffness * pull.abs())
+  }
+
+  Derivatives {
+    gradient: sums.map(sum => sum.rounded + sum.error),
+    logs,
+    tension,
+    pools,
+    stiffnesses,
+  }
+}
+
+// This is Knuth's two-sum. A math.ExactSum for each item would take 35 times the memory.
+data Sum { rounded: F64 = 0.0, error: F64 = 0.0 }
+
+fn Sum.add(edit self, term: F64) {
+  rounded = @rounded + term
+  added = rounded - @rounded
+  @error += (@rounded - (rounded - added)) + (term - added)
+  @rounded = rounded
+}
+
+// The second derivatives, negated. There's a stiffness for each pool's spring.
+pub type Curvature { pools: [Pool], stiffnesses: List<F64> }
+
+// A spring across a wide gap is so slack that Newton's method would leap far past where it
+// tightens. So each one is stiffened, by enough that closing its gap would cost about `damping`.
+pub fn Derivatives.curvature(self, damping: F64) -> Curvature {
+  var stiffnesses = copy @stiffnesses, favorite = 0.0
+  for at, pool in @pools {
+    item = pool.split.item
+    if item == pool.rival { continue }
+
+    // An unlisted item's gap is from the favorite for the last listed place.
+    if pool.wins > 0.0 { favorite = max(@logs[item], @logs[pool.rival]) }
+    gap = favorite - min(@logs[item], @logs[pool.rival])
+    stiffnesses[at] += damping / (1.0 + gap * gap)
+  }
+
+  Curvature { pools: @pools, stiffnesses }
+}
+
+pub fn Curvature.times(self, direction: [F64]) -> List<F64> {
+  var stretches = List.filled(@pools.size, 0.0), mean = 0.0
+  for at, pool in reverse @pools {
+    stretches[at] = direction[pool.split.item] - mean
+    mean = direction[pool.split.item] - pool.split.rest * stretches[at]
+  }
+
+  // The pull on the rest of a pool is divided among its items by their shares.
+  var pulls = List.filled(direction.size, 0.0), passed_on = 0.0
+  for at, pool in @pools {
+    pull = @stiffnesses[at] * stretches[at]
+    pulls[pool.split.item] += pull - passed_on * pool.split.share
+    passed_on = passed_on * pool.split.rest + pull
+  }
+
+  pulls
+}
+
+// Returns springs that are roughly the same, with each pool's rival standing in for its mean.
+pub fn Curvature.springs(self) -> List<Spring> {
+  var springs = List<Spring>()
+  for at, pool in @pools {
+    if pool.split.item == pool.rival { continue }
+    springs.push(Spring { from: pool.split.item, to: pool.rival, stiffness: @stiffnesses[at] })
+  }
+
+  springs
+}

@@ -1,0 +1,46 @@
+import math
+import random
+import /catalog { Catalog }
+import /contest { outcomes_of }
+import /tests/helpers { numbers_below, random_contests }
+
+test "they agree with filling each place in turn" (seed: Int) {
+  var rng = random.new(seed)
+
+  // Some strengths are close, and some so far apart that a sum would swallow the weaker.
+  logs = List.filled_by(5, _ => [-60.0, -1.5, 0.0, 0.7, 50.0][rng.below(5)])
+  direction = [0.5, -2.0, 1.0, 3.0, 0.0]
+  contests = random_contests(edit rng, 5, 4, 5)
+
+  var gradient = [0.0; 5], pulls = [0.0; 5]
+  for contest in contests {
+    for place, winner in contest.ranking {
+      left = contest.field.filter(item => not contest.ranking[..place].has(item))
+      total = math.sum_of(left, item => logs[item].exp())
+      mean = math.sum_of(left, item => logs[item].exp() / total * direction[item])
+      gradient[winner] += 2.0
+      for item in left {
+        gradient[item] -= 2.0 * logs[item].exp() / total
+        pulls[item] += 2.0 * logs[item].exp() / total * (direction[item] - mean)
+      }
+    }
+  }
+
+  outcomes = outcomes_of(Catalog.new(numbers_below(5)), contests)
+  found = Derivatives.new(logs, outcomes.flat_map(outcome => entrants_of(outcome, 2.0)))
+  for item, slope in found.gradient { expect slope.is_near(gradient[item], 1e-12) }
+  for item, pull in found.curvature(0.0).times(direction) { expect pull.is_near(pulls[item], 1e-7) }
+}
+
+test "many results within a group don't hide a slight pull on it" {
+  rankings: List<List<Size>> = [[0, 1, 2, 3], [1, 0, 3, 2], [0, 1, 3, 2]]
+  entrants = numbers_below(3000).flat_map(at => {
+    entrants_of(Outcome { ranking: rankings[at % 3], unlisted: [] }, 1.0)
+  })
+
+  gradient = Derivatives.new([F64(2).ln(), 0.0, -45.0, F64(2).ln() - 45.0], entrants).gradient
+
+  // Items 2 and 3 have a strength of 3e^-45, against 3 for first place and 1 or 2 for second.
+  expected = 3.0 * F64(-45).exp() * (3000.0 / 3.0 + 2000.0 / 1.0 + 1000.0 / 2.0)
+  expect (gradient[0] + gradient[1]).is_near(expected, 1e-6 * expected)
+}
