@@ -25,3 +25,5 @@ pub type Unbeaten<Item: Key + Copy + Owned> = strengths.Unbeaten<Item>
 pub type Problem = problem.Problem
 pub type Contest<Item: Key + Copy + Owned> = contest.Contest<Item>
 pub type BadContest = contest.BadContest
+pub type ContestFit<Item: Key + Copy + Owned> = strengths.ContestFit<Item>
+pub type NeverCompared<Item: Key + Copy + Owned> = strengths.NeverCompared<Item>

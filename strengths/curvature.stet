@@ -60,12 +60,21 @@ fn Curvature.times(self, direction: [F64]) -> List<F64> {
 
 // Returns the direction whose product with the curvature is the gradient, to about three digits.
 pub fn Curvature.solve(self, gradient: [F64]) -> List<F64> {
+  conjugate_gradients(gradient, direction => @times(direction), residual => @guess(residual))
+}
+
+// Does that for any curvature, given a way to multiply by it and a way to guess a solution.
+pub fn conjugate_gradients(
+  gradient: [F64],
+  times: fn([F64]) -> List<F64>,
+  guess_for: fn([F64]) -> List<F64>,
+) -> List<F64> {
   var direction = List.filled(gradient.size, 0.0), residual = copy gradient
-  var search = @guess(residual), error = math.dot(residual, search)
+  var search = guess_for(residual), error = math.dot(residual, search)
   small_error = error * 1e-6
   for _ in 0..2 * gradient.size {
     if error <= small_error { break }
-    curved = @times(search)
+    curved = times(search)
     along_search = math.dot(search, curved)
 
     // If it's too flat to measure, the bounds behind the guess still make half of that safe.
@@ -73,7 +82,7 @@ pub fn Curvature.solve(self, gradient: [F64]) -> List<F64> {
 
     direction = moved(direction, search, error / along_search)
     residual = moved(residual, curved, -error / along_search)
-    guess = @guess(residual)
+    guess = guess_for(residual)
     next_error = math.dot(residual, guess)
     search = moved(guess, search, next_error / error)
     error = next_error

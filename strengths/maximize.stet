@@ -56,15 +56,20 @@ fn fixed_point_step(logs: [F64], observations: [Observation], wins: [F64]) -> Li
   })
 }
 
-data Step {
+pub data Step {
   direction: List<F64>,
   slope: F64,   // How fast the log likelihood rises in that direction.
   spread: F64,  // The most that it changes the difference between two log strengths.
 }
 
+pub fn Step.new(gradient: [F64], take direction: List<F64>) -> Step {
+  spread = (direction.max() else 0.0) - (direction.min() else 0.0)
+  Step { slope: math.dot(gradient, direction), spread, direction }
+}
+
 // The curvature changes by at most a factor of e^spread, so a step this short always gains. That
 // matters near the top, where rounding hides the gain.
-fn Step.is_safe(self, scale: F64) -> Bool { scale * @spread <= 1.0 }
+pub fn Step.is_safe(self, scale: F64) -> Bool { scale * @spread <= 1.0 }
 
 fn newton_step(likelihood: Likelihood, wins: [F64]) -> Step {
   expected = likelihood.expected_wins()
@@ -74,7 +79,5 @@ fn newton_step(likelihood: Likelihood, wins: [F64]) -> Step {
   surplus = moved(wins, expected, -1.0)
   gradient = moved(surplus, wins, -math.sum(surplus) / math.sum(wins))
 
-  direction = Curvature.new(likelihood, wins, expected).solve(gradient)
-  spread = (direction.max() else 0.0) - (direction.min() else 0.0)
-  Step { slope: math.dot(gradient, direction), spread, direction }
+  Step.new(gradient, Curvature.new(likelihood, wins, expected).solve(gradient))
 }

@@ -1,6 +1,9 @@
 import ../catalog { Catalog, can_fit }
+import ../contest { BadContest, Contest, Outcome, outcomes_of }
 import ../problem { Problem }
 import ../uniform
+import ./contests/defeats
+import ./contests/search
 import ./likelihood { Observation }
 import ./maximize
 import ./race
@@ -209,6 +212,58 @@ pub fn PlackettLuce.fit(items: [Item], rankings: [List<Item>]) -> StrengthFit<It
 // Whether the group has only these items, and not all of them.
 spec fn splits<Item: Exact>(group: [Item], items: [Item]) -> Bool {
   (every item in group { items.has(item) }) and any item in items { not group.has(item) }
+}
+
+// What `PlackettLuce.fit_to_contests` found.
+pub type ContestFit<Item: Key + Copy + Owned> =
+  | finite(PlackettLuce<Item>)
+  | no_finite_estimate(Unbeaten<Item>)
+  | never_compared(NeverCompared<Item>)
+
+// A warning that nobody beat anybody in another of these parts. Making a whole part stronger fits
+// just as well, so there's no single estimate.
+pub data NeverCompared<Item: Key + Copy + Owned> { parts: List<List<Item>> }
+
+NeverCompared<Item: Key + Copy + Owned + Shown> is Shown {
+  fn text(self) -> Text {
+    "the strengths have no single estimate, since these parts were never compared: {@parts}"
+  }
+}
+
+// Like `fit`, but each contest is judged by the model narrowed to its field. After either warning,
+// `fit_smoothed_to_contests` can still give a model.
+pub fn PlackettLuce.fit_to_contests(items: [Item], contests: [Contest<Item>]) -> ContestFit<Item>
+    fails Problem | BadContest {
+  outcomes = outcomes_of(Catalog.new(items), contests)
+  if not defeats.is_every_group_beaten(items.size, outcomes) { return warning_for(items, outcomes) }
+
+  logs = if has_only_full_fields(items.size, outcomes) {
+    observations = outcomes.map(outcome => Observation { ranking: outcome.ranking, weight: 1.0 })
+    maximize.likeliest_logs(items.size, observations)
+  } else {
+    search.likeliest_logs(items.size, outcomes)
+  }
+
+  :finite(from_fitted(items, logs))
+}
+
+fn warning_for<Item: Key + Copy + Owned>(items: [Item], outcomes: [Outcome]) -> ContestFit<Item> {
+  parts = defeats.parts(items.size, outcomes)
+  if parts.size > 1 {
+    return :never_compared(NeverCompared { parts: parts.map(part => part.map(at => items[at])) })
+  }
+
+  var winners = List<Item>(), others = List<Item>()
+  for at, is_winner in defeats.smallest_unbeaten(items.size, outcomes) {
+    if is_winner { winners.push(items[at]) } else { others.push(items[at]) }
+  }
+
+  :no_finite_estimate(Unbeaten { winners, others })
+}
+
+// Such contests are fitted as plain rankings, so that they get the very same log strengths.
+fn has_only_full_fields(size: Size, outcomes: [Outcome]) -> Bool {
+  outcomes.all(outcome => outcome.ranking.is_empty() or outcome.field_size() == size)
 }
 
 // Fits strengths that are always finite, by crediting every item with some `extra_wins`, as if that

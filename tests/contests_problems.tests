@@ -1,14 +1,15 @@
 // What the fits refuse, and what they say about it.
 
-import rankings { BadContest, Contest, Mallows, Problem }
+import rankings { BadContest, Contest, Mallows, PlackettLuce, Problem }
 import ./helpers { among, letters }
 
-type Fit = noise | reference
+type Fit = noise | reference | strengths
 
 fn Fit.run(self, items: Str, contests: [Contest<Text>]) fails Problem | BadContest {
   match self {
     :noise => _ = Mallows.fit_noise_to_contests(letters(items), contests)
     :reference => _ = Mallows.fit_to_contests(letters(items), contests)
+    :strengths => _ = PlackettLuce.fit_to_contests(letters(items), contests)
   }
 }
 

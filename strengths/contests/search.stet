@@ -1,0 +1,76 @@
+// Finds the log strengths that make some contests likeliest, by Newton's method with damping.
+//
+// ../maximize.stet relies on neighbors in strength having met. Here they may be far apart in the
+// graph of who met whom, so this follows that graph instead.
+
+import math
+import /contest { Outcome }
+import /problem { Problem }
+import ../curvature { conjugate_gradients, moved }
+import ../maximize { Step }
+import ./derivatives { Derivatives, Entrant, entrants_of }
+import ./springs { Network }
+
+// Hard inputs take a few dozen steps, so reaching this would mean that rounding has stalled it.
+const max_steps = 1000
+
+// The maximum has to be finite, so no group but the whole may be unbeaten.
+pub fn likeliest_logs(size: Size, outcomes: [Outcome]) -> List<F64> fails Problem {
+  climb(size, outcomes.flat_map(outcome => entrants_of(outcome, 1.0)))
+}
+
+fn climb(size: Size, entrants: [Entrant]) -> List<F64> fails Problem {
+  var here = Derivatives.new(List.filled(size, 0.0), entrants), damping = 0.01
+  for _ in 0..max_steps {
+    negligible = negligible_slope(here)
+    step = newton_step(here, max(damping, negligible))
+    if not step.spread.is_finite() { break }
+    if max(step.slope, damping) <= negligible { return moved(here.logs, step.direction, 1.0) }
+
+    (next, scale) = advance(here.logs, step, entrants)
+    damping = if scale == 1.0 {
+      min(damping / 10.0, step.slope)
+    } else {
+      max(damping, negligible) / scale
+    }
+
+    here = next
+  }
+
+  fail :not_converged
+}
+
+// Rounding alone could give a step this much slope. The larger the logs, the coarser they are.
+fn negligible_slope(here: Derivatives) -> F64 {
+  largest = here.logs.map(log => log.abs()).max() else 0.0
+  precision = 1e-10 + 4.0 * F64.epsilon() * largest
+  here.tension * precision * precision
+}
+
+fn newton_step(here: Derivatives, damping: F64) -> Step {
+  curvature = here.curvature(damping)
+  network = Network.new(here.logs.size, curvature.springs())
+  direction = conjugate_gradients(
+    here.gradient,
+    moves => curvature.times(moves),
+    forces => network.moves(forces),
+  )
+  Step.new(here.gradient, direction)
+}
+
+// Halves the step until it's sure to gain, and returns where it ends and how much of it was taken.
+// Rounding would hide a small gain in the likelihood itself. But the slope only falls along a step,
+// so the step gains if the slopes at its middle and its end add up to more than 0.
+fn advance(start: [F64], step: Step, entrants: [Entrant]) -> (Derivatives, F64) {
+  var scale = 1.0, end = Derivatives.new(moved(start, step.direction, 1.0), entrants)
+  while not step.is_safe(scale) {
+    end_slope = math.dot(end.gradient, step.direction)
+    if end_slope >= 0.0 { break }
+    middle = Derivatives.new(moved(start, step.direction, scale / 2.0), entrants)
+    if math.dot(middle.gradient, step.direction) + end_slope > 0.0 { break }
+    end = middle
+    scale /= 2.0
+  }
+
+  (end, scale)
+}

@@ -1,0 +1,120 @@
+import math
+import random
+import rankings { Contest, PlackettLuce }
+import ./helpers {
+  Sketch, among, defeat, ladder, letters, matches, numbers_below, races_that_the_strong_avoid,
+  random_contests, rankings_from, with_full_fields,
+}
+
+fn logs_of(model: PlackettLuce<Int>) -> List<F64> { model.log_strengths().map(((_, log)) => log) }
+
+fn fitted_logs(size: Size, contests: [Contest<Int>]) -> List<F64> {
+  :finite(model) =
+    PlackettLuce.fit_to_contests(numbers_below(size), contests) else panic("nobody is unbeaten")
+  logs_of(model)
+}
+
+fn expect_strengths(model: PlackettLuce<Text>, items: Str, expected: [F64]) {
+  expect model.items() == letters(items)
+  for at, (_, strength) in model.strengths() { expect strength.is_near(expected[at], 1e-7) }
+}
+
+// At the maximum, and only there, each item is expected to win as many places as it did.
+fn expect_likeliest(logs: [F64], contests: [Contest<Int>]) {
+  var surplus = List.filled(logs.size, 0.0)
+  for contest in contests {
+    for place, winner in contest.ranking {
+      left = contest.field.filter(item => not contest.ranking[..place].has(item))
+      surplus[winner] += 1.0
+      for item in left {
+        surplus[item] -= 1.0 / math.sum_of(left, rival => (logs[rival] - logs[item]).exp())
+      }
+    }
+  }
+
+  for amount in surplus { expect amount.is_near(0.0, 1e-9) }
+}
+
+test "strengths are fitted to matches" {
+  fit = PlackettLuce.fit_to_contests(letters("cba"), matches("ab ab ba bc bc bc cb"))
+  :finite(model) = fit else panic("nobody is unbeaten")
+  expect_strengths(model, "cba", [0.1, 0.3, 0.6])
+}
+
+test "strong runners who seldom enter are still the strongest" {
+  races = races_that_the_strong_avoid()
+  logs = fitted_logs(12, races)
+  expect logs.reversed().is_sorted()
+  expect_likeliest(logs, races)
+}
+
+test "of equally small unbeaten groups, the winners have the earliest item" {
+  items = letters(each("abc", "bac"))
+  fit = PlackettLuce.fit_to_contests(items, matches("bc ac"))
+  :no_finite_estimate(warning) = fit else panic("a and b never lost")
+  expect warning.winners == items[..1] and warning.others == items[1..]
+}
+
+test "a smaller unbeaten group is named before an earlier one" {
+  fit = PlackettLuce.fit_to_contests(letters("abcdef"), matches("ab bc ca ae fd df fe"))
+  :no_finite_estimate(warning) = fit else panic("only e lost to an outsider")
+  expect warning.winners == letters("df") and warning.others == letters("abce")
+}
+
+test "a listed item beats its field's unlisted ones" {
+  fit = PlackettLuce.fit_to_contests(letters("abc"), matches("bc ac") + [among("abc", "c")])
+  :finite(model) = fit else panic("c beat a and b")
+  expect_strengths(model, "abc", [0.381966, 0.381966, 0.236068])
+}
+
+test "parts that were never compared get their own warning" {
+  fit = PlackettLuce.fit_to_contests(letters("abcde"), matches("ad da cb") + [among("ace", "")])
+  :never_compared(warning) = fit else panic("an empty ranking compares nobody")
+  expect warning.parts == [letters("ad"), letters("bc"), letters("e")]
+  expect "{warning}".ends_with(`these parts were never compared: [["a", "d"], ["b", "c"], ["e"]]`)
+}
+
+test "winning alone only gives strengths if there's nobody else" {
+  expect PlackettLuce.fit_to_contests(letters("a"), [among("a", "a")]) is :finite(_)
+  expect PlackettLuce.fit_to_contests(letters("ab"), [among("a", "a")]) is :never_compared(_)
+}
+
+test "each rung of a long ladder is twice as strong as the next" {
+  logs = fitted_logs(1000, ladder(1000))
+  for at in 0..999 { expect (logs[at] - logs[at + 1]).is_near(F64(2).ln(), 1e-9) }
+}
+
+test "an item that beats the top of a ladder and loses to the bottom is fitted" {
+  size = each(10, 100, 2000)
+  contests = ladder(size) + ladder(size) + ladder(size) + [defeat(size, 0), defeat(size - 1, size)]
+  logs = fitted_logs(size + 1, contests)
+  expect_likeliest(logs, contests)
+  expect logs[0] > logs[size] > logs[size - 1]
+}
+
+test "a finite fit to contests is the likeliest, however the fields are listed" (seed: Int) {
+  var rng = random.new(seed)
+  for size in [2, 3, 6, 15] {
+    count = rng.between(1, 8 * size)
+    contests = random_contests(edit rng, size, count, 5)
+    if PlackettLuce.fit_to_contests(numbers_below(size), contests) is :finite(model) {
+      expect_likeliest(logs_of(model), contests)
+      reordered = contests.map(contest => Contest { ..contest, field: contest.field.reversed() })
+      expect fitted_logs(size, reordered) == logs_of(model)
+    }
+  }
+}
+
+test "full fields give the strengths or the warning that their rankings do" (
+  first: Sketch,
+  rest: List<Sketch>,
+) {
+  items = [3, 0, 4, 1, 2]
+  rankings = rankings_from(5, first, rest)
+  fit = PlackettLuce.fit_to_contests(items, with_full_fields(5, rankings))
+  match PlackettLuce.fit(items, rankings) {
+    :finite(expected) => expect fit is :finite(model) and logs_of(model) == logs_of(expected)
+    :no_finite_estimate(expected) =>
+      expect fit is :no_finite_estimate(warning) and warning == expected
+  }
+}
