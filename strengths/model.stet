@@ -276,9 +276,32 @@ pub fn PlackettLuce.fit_smoothed(
 ) -> PlackettLuce<Item> fails Problem {
   claim if succeeds { can_fit(items, rankings) and result.items() == items }
 
-  if not (extra_wins.is_finite() and extra_wins > 0.0) { fail :bad_extra_wins(extra_wins) }
+  check_extra_wins(extra_wins)
   observed = Catalog.new(items).observations(rankings)
   from_fitted(items, smoothing.likeliest_logs(items.size, observed, extra_wins))
+}
+
+// Like `fit_smoothed`, but each contest is judged by the model narrowed to its field. An extra win
+// is still a win over all the items. Unless every field has them all, fewer than 1e-9 count as
+// 1e-9.
+pub fn PlackettLuce.fit_smoothed_to_contests(
+  items: [Item],
+  contests: [Contest<Item>],
+  extra_wins: F64,
+) -> PlackettLuce<Item> fails Problem | BadContest {
+  check_extra_wins(extra_wins)
+  outcomes = outcomes_of(Catalog.new(items), contests)
+  logs = if has_only_full_fields(items.size, outcomes) {
+    smoothing.likeliest_logs(items.size, outcomes.map(outcome => outcome.ranking), extra_wins)
+  } else {
+    search.smoothed_logs(items.size, outcomes, extra_wins)
+  }
+
+  from_fitted(items, logs)
+}
+
+fn check_extra_wins(extra_wins: F64) fails Problem {
+  if not (extra_wins.is_finite() and extra_wins > 0.0) { fail :bad_extra_wins(extra_wins) }
 }
 
 fn from_fitted<Item: Key + Copy + Owned>(items: [Item], logs: [F64]) -> PlackettLuce<Item> {

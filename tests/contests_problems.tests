@@ -3,13 +3,14 @@
 import rankings { BadContest, Contest, Mallows, PlackettLuce, Problem }
 import ./helpers { among, letters }
 
-type Fit = noise | reference | strengths
+type Fit = noise | reference | strengths | smoothed
 
 fn Fit.run(self, items: Str, contests: [Contest<Text>]) fails Problem | BadContest {
   match self {
     :noise => _ = Mallows.fit_noise_to_contests(letters(items), contests)
     :reference => _ = Mallows.fit_to_contests(letters(items), contests)
     :strengths => _ = PlackettLuce.fit_to_contests(letters(items), contests)
+    :smoothed => _ = PlackettLuce.fit_smoothed_to_contests(letters(items), contests, 0.5)
   }
 }
 
@@ -37,6 +38,15 @@ test "each fit needs a ranking that isn't empty, and items that aren't repeated"
   expect fit.run("ab", []) fails Problem.no_rankings
   expect fit.run("ab", [among("ab", ""), among("", "")]) fails Problem.no_rankings
   expect fit.run("aba", [among("ab", "a")]) fails Problem.repeated_item(2)
+}
+
+test "smoothing contests refuses bad extra wins" {
+  extra_wins = each(0.0, -1.0, F64.infinity(), F64.nan())
+  expect PlackettLuce.fit_smoothed_to_contests(
+    letters("abc"),
+    [among("ab", "a")],
+    extra_wins,
+  ) fails Problem.bad_extra_wins(_)
 }
 
 test "a bad contest is described in words" {

@@ -11,14 +11,31 @@ import ../total { Total }
 import ./springs { Spring }
 
 // The entrants of all the contests are kept in one list, with each contest's listed ones first.
-pub data Entrant {
+data Entrant {
   item: Size,
   wins: F64,  // How many times its contest counts, or 0 if it isn't listed.
   is_last: Bool,
 }
 
+// The extra wins are held as one contest of everyone, which item 0 wins many times. It then hands
+// `extra_wins` of those to each item.
+pub type Evidence { entrants: List<Entrant>, extra_wins: F64 }
+
+// The outcomes are of the numbers below `size`. The extra wins may be 0.
+pub fn Evidence.new(size: Size, outcomes: [Outcome], extra_wins: F64) -> Evidence {
+  // Only the ratio of the weights matters, and keeping them small stops their sums overflowing.
+  unit = max(extra_wins, 1.0)
+  var entrants = outcomes.flat_map(outcome => entrants_of(outcome, 1.0 / unit))
+  if extra_wins > 0.0 {
+    everyone = Outcome { ranking: [0], unlisted: List.filled_by(size - 1, at => Size(at + 1)) }
+    entrants += entrants_of(everyone, extra_wins / unit * F64(size))
+  }
+
+  Evidence { entrants, extra_wins: extra_wins / unit }
+}
+
 // Returns the entrants of a contest that counts `weight` times.
-pub fn entrants_of(outcome: Outcome, weight: F64) -> List<Entrant> {
+fn entrants_of(outcome: Outcome, weight: F64) -> List<Entrant> {
   if outcome.ranking.is_empty() { return [] }
   field = outcome.field()
   List.filled_by(field.size, place => Entrant {
@@ -61,8 +78,8 @@ pub type Derivatives {
 // A group may have a million results among its members, and be held in place by a millionth of a
 // win. So each pull is added to one item and taken from its rival, in sums that keep their rounding
 // errors. The results within a group then cancel out.
-pub fn Derivatives.new(take logs: List<F64>, entrants: [Entrant]) -> Derivatives {
-  pools = pools_of(logs, entrants)
+pub fn Derivatives.new(take logs: List<F64>, evidence: Evidence) -> Derivatives {
+  pools = pools_of(logs, evidence.entrants)
   var sums = List.filled(logs.size, Sum {}), stiffnesses = List.filled(pools.size, 0.0)
 
   // `owed` is how many of the places so far were expected to go to the entrants that are left.
@@ -79,6 +96,11 @@ pub fn Derivatives.new(take logs: List<F64>, entrants: [Entrant]) -> Derivatives
     sums[pool.rival].add(-pull)
     tension += pull.abs()
     stiffnesses[at] = max(owed * share, least_stiffness * pull.abs())
+  }
+
+  for item in 1..logs.size {
+    sums[item].add(evidence.extra_wins)
+    sums[0].add(-evidence.extra_wins)
   }
 
   Derivatives {

@@ -27,18 +27,16 @@ test "they agree with filling each place in turn" (seed: Int) {
   }
 
   outcomes = outcomes_of(Catalog.new(numbers_below(5)), contests)
-  found = Derivatives.new(logs, outcomes.flat_map(outcome => entrants_of(outcome, 2.0)))
+  found = Derivatives.new(logs, Evidence.new(5, outcomes + outcomes, 0.0))
   for item, slope in found.gradient { expect slope.is_near(gradient[item], 1e-12) }
   for item, pull in found.curvature(0.0).times(direction) { expect pull.is_near(pulls[item], 1e-7) }
 }
 
 test "many results within a group don't hide a slight pull on it" {
   rankings: List<List<Size>> = [[0, 1, 2, 3], [1, 0, 3, 2], [0, 1, 3, 2]]
-  entrants = numbers_below(3000).flat_map(at => {
-    entrants_of(Outcome { ranking: rankings[at % 3], unlisted: [] }, 1.0)
-  })
-
-  gradient = Derivatives.new([F64(2).ln(), 0.0, -45.0, F64(2).ln() - 45.0], entrants).gradient
+  outcomes = List.filled_by(3000, at => Outcome { ranking: rankings[at % 3], unlisted: [] })
+  evidence = Evidence.new(4, outcomes, 0.0)
+  gradient = Derivatives.new([F64(2).ln(), 0.0, -45.0, F64(2).ln() - 45.0], evidence).gradient
 
   // Items 2 and 3 have a strength of 3e^-45, against 3 for first place and 1 or 2 for second.
   expected = 3.0 * F64(-45).exp() * (3000.0 / 3.0 + 2000.0 / 1.0 + 1000.0 / 2.0)

@@ -8,26 +8,34 @@ import /contest { Outcome }
 import /problem { Problem }
 import ../curvature { conjugate_gradients, moved }
 import ../maximize { Step }
-import ./derivatives { Derivatives, Entrant, entrants_of }
+import ./derivatives { Derivatives, Evidence }
 import ./springs { Network }
 
 // Hard inputs take a few dozen steps, so reaching this would mean that rounding has stalled it.
 const max_steps = 1000
 
+// Fewer extra wins would be lost in the rounding of the real ones, so they count as this many.
+const slightest_wins = 1e-9
+
 // The maximum has to be finite, so no group but the whole may be unbeaten.
 pub fn likeliest_logs(size: Size, outcomes: [Outcome]) -> List<F64> fails Problem {
-  climb(size, outcomes.flat_map(outcome => entrants_of(outcome, 1.0)))
+  climb(size, Evidence.new(size, outcomes, 0.0))
 }
 
-fn climb(size: Size, entrants: [Entrant]) -> List<F64> fails Problem {
-  var here = Derivatives.new(List.filled(size, 0.0), entrants), damping = 0.01
+// Credits each item with some wins over everyone, which makes the maximum finite.
+pub fn smoothed_logs(size: Size, outcomes: [Outcome], extra_wins: F64) -> List<F64> fails Problem {
+  climb(size, Evidence.new(size, outcomes, max(extra_wins, slightest_wins)))
+}
+
+fn climb(size: Size, evidence: Evidence) -> List<F64> fails Problem {
+  var here = Derivatives.new(List.filled(size, 0.0), evidence), damping = 0.01
   for _ in 0..max_steps {
     negligible = negligible_slope(here)
     step = newton_step(here, max(damping, negligible))
     if not step.spread.is_finite() { break }
     if max(step.slope, damping) <= negligible { return moved(here.logs, step.direction, 1.0) }
 
-    (next, scale) = advance(here.logs, step, entrants)
+    (next, scale) = advance(here.logs, step, evidence)
     damping = if scale == 1.0 {
       min(damping / 10.0, step.slope)
     } else {
@@ -61,12 +69,12 @@ fn newton_step(here: Derivatives, damping: F64) -> Step {
 // Halves the step until it's sure to gain, and returns where it ends and how much of it was taken.
 // Rounding would hide a small gain in the likelihood itself. But the slope only falls along a step,
 // so the step gains if the slopes at its middle and its end add up to more than 0.
-fn advance(start: [F64], step: Step, entrants: [Entrant]) -> (Derivatives, F64) {
-  var scale = 1.0, end = Derivatives.new(moved(start, step.direction, 1.0), entrants)
+fn advance(start: [F64], step: Step, evidence: Evidence) -> (Derivatives, F64) {
+  var scale = 1.0, end = Derivatives.new(moved(start, step.direction, 1.0), evidence)
   while not step.is_safe(scale) {
     end_slope = math.dot(end.gradient, step.direction)
     if end_slope >= 0.0 { break }
-    middle = Derivatives.new(moved(start, step.direction, scale / 2.0), entrants)
+    middle = Derivatives.new(moved(start, step.direction, scale / 2.0), evidence)
     if math.dot(middle.gradient, step.direction) + end_slope > 0.0 { break }
     end = middle
     scale /= 2.0

@@ -1,0 +1,97 @@
+import math
+import random
+import rankings { Contest, Mallows, PlackettLuce }
+import ./helpers {
+  Sketch, among, defeat, letters, matches, numbers_below, random_contests, rankings_from,
+  with_full_fields,
+}
+
+fn smoothed_logs(size: Size, contests: [Contest<Int>], extra_wins: F64) -> List<F64> {
+  model = PlackettLuce.fit_smoothed_to_contests(numbers_below(size), contests, extra_wins)
+  model.log_strengths().map(((_, log)) => log)
+}
+
+// How many of the places that one side won were expected to go to the other.
+fn upsets(logs: [F64], contests: [Contest<Int>], side: [Int]) -> F64 {
+  var total = 0.0
+  for contest in contests {
+    for place, winner in contest.ranking {
+      if not side.has(winner) { continue }
+      left = contest.field.filter(item => not contest.ranking[..place].has(item))
+      for item in left.filter(item => not side.has(item)) {
+        total += 1.0 / math.sum_of(left, rival => (logs[rival] - logs[item]).exp())
+      }
+    }
+  }
+
+  total
+}
+
+// At the maximum, and only there, the two sides of every cut expect as many upsets as each other.
+// Comparing their ratio is just as strict when both are tiny.
+fn expect_likeliest_leads(size: Size, contests: [Contest<Int>], extra: F64) {
+  logs = smoothed_logs(size, contests, extra)
+  order = numbers_below(size).sorted_by(item => -logs[item])
+  alone = order.map(item => Contest { field: order, ranking: [item] })
+  for cut in 1..size {
+    upper = upsets(logs, contests, order[..cut]) + extra * upsets(logs, alone, order[..cut])
+    lower = upsets(logs, contests, order[cut..]) + extra * upsets(logs, alone, order[cut..])
+    expect (upper / lower).is_near(1.0, 1e-7)
+  }
+}
+
+test "smoothing joins parts that were never compared" {
+  contests = matches("ad da cb") + [among("ace", "")]
+  model = PlackettLuce.fit_smoothed_to_contests(letters("abcde"), contests, 1.0)
+  fifteenths = [3.0, 2.0, 4.0, 3.0, 3.0]
+  for at, (_, strength) in model.strengths() {
+    expect strength.is_near(fifteenths[at] / 15.0, 1e-9)
+  }
+}
+
+test "an item that missed every contest keeps an even share" (seed: Int) {
+  var rng = random.new(seed)
+  contests = random_contests(edit rng, 7, 10, 4)
+  for extra in [1e-6, 0.5, 100.0] {
+    model = PlackettLuce.fit_smoothed_to_contests(numbers_below(8), contests, extra)
+    expect model.probability([7]).is_near(1.0 / 8.0, 1e-9)
+  }
+}
+
+test "every lead is the likeliest for smoothed contests" (seed: Int) {
+  var rng = random.new(seed)
+  size = rng.between(2, 12)
+  count = rng.between(1, 30)
+  truth = Mallows.new(rng.sample(numbers_below(size), size), rng.float().powi(2))
+  contests = random_contests(edit rng, size, count, 5).map(contest => {
+    ranking = truth.narrowed(contest.field).draw_top(contest.ranking.size, () => rng.float())
+    Contest { ..contest, ranking }
+  })
+
+  for extra in [1e-9, 1e-6, 1e-3, 0.5, 7.0, 1e6] { expect_likeliest_leads(size, contests, extra) }
+}
+
+test "slight smoothing sets the gap between two groups that have many results" {
+  rivalries = [defeat(0, 1), defeat(0, 1), defeat(1, 0), defeat(2, 3), defeat(3, 2)]
+  contests = List.filled_by(20_000, at => rivalries[at / 4000]) + [defeat(1, 2)]
+  expect_likeliest_leads(5, contests, 1e-6)
+}
+
+test "fewer than 1e-9 extra wins count as that many" {
+  contests = [defeat(0, 1), defeat(1, 2)]
+  expect smoothed_logs(4, contests, each(9e-10, 5e-324)) == smoothed_logs(4, contests, 1e-9)
+}
+
+test "overwhelming smoothing of contests gives equal strengths" {
+  logs = smoothed_logs(3, [defeat(0, 1)], each(1e20, F64.max_value()))
+  expect logs.all(log => log.is_near(logs[0], 1e-12))
+}
+
+test "full fields are smoothed as their rankings are" (first: Sketch, rest: [Sketch; 3]) {
+  rankings = rankings_from(5, first, rest)
+  contests = with_full_fields(5, rankings) + [Contest { field: [1], ranking: [] }]
+  for extra in [1e-300, 0.5] {
+    expect PlackettLuce.fit_smoothed_to_contests(numbers_below(5), contests, extra).log_strengths()
+      == PlackettLuce.fit_smoothed(numbers_below(5), rankings, extra).log_strengths()
+  }
+}
