@@ -12,7 +12,7 @@ import ./total { Total }
 pub data Observation { ranking: List<Size>, weight: F64 }
 
 // An item at the head of a pool, and how the pool's strength divides between it and the rest.
-pub data Split { item: Size, share: F64, rest: F64 }
+data Split { item: Size, share: F64, rest: F64 }
 
 data Place {
   split: Split,
@@ -68,7 +68,7 @@ pub fn Likelihood.new(logs: [F64], observations: [Observation]) -> Likelihood {
 }
 
 // Adds an item to a pool, and returns how the pool's strength then divides.
-pub fn join_pool(edit pool: Total, item: Size, log_strength: F64) -> Split {
+fn join_pool(edit pool: Total, item: Size, log_strength: F64) -> Split {
   before = pool
   pool.add(log_strength)
   share = (log_strength - pool.log_largest).exp() / pool.multiple

@@ -35,7 +35,7 @@ pub fn smallest_unbeaten(size: Size, outcomes: [Outcome]) -> List<Bool> {
 
 // Returns (loser, winner) for each item and the listed one just above it. Chains of these give all
 // the other defeats, which would be too many to list for a large field.
-fn losses(outcomes: [Outcome]) -> List<(Int, Int)> {
+pub fn losses(outcomes: [Outcome]) -> List<(Int, Int)> {
   var pairs = List<(Int, Int)>()
   for outcome in outcomes {
     ranking = outcome.ranking

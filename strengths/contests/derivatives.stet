@@ -6,8 +6,6 @@
 // the work is in proportion to the fields' sizes, and not to the number of pairs in them.
 
 import /contest { Outcome }
-import ../likelihood { Split, join_pool }
-import ../total { Total }
 import ./springs { Spring }
 
 // The entrants of all the contests are kept in one list, with each contest's listed ones first.
@@ -19,7 +17,7 @@ data Entrant {
 
 // The extra wins are held as one contest of everyone, which item 0 wins many times. It then hands
 // `extra_wins` of those to each item.
-pub type Evidence { entrants: List<Entrant>, extra_wins: F64 }
+pub type Evidence { entrants: List<Entrant>, pub readonly extra_wins: F64 }
 
 // The outcomes are of the numbers below `size`. The extra wins may be 0.
 pub fn Evidence.new(size: Size, outcomes: [Outcome], extra_wins: F64) -> Evidence {
@@ -45,18 +43,28 @@ fn entrants_of(outcome: Outcome, weight: F64) -> List<Entrant> {
   })
 }
 
-// The rival is the strongest of the rest of the pool. A last entrant is its own rival, and its
-// `split.rest` is 0, so nothing that's passed from pool to pool reaches another contest.
-data Pool { split: Split, wins: F64, rival: Size }
+// A pool's strength divides into its item's `share` and the `rest`, whose strongest is the `rival`.
+// A last entrant is its own rival and has no rest, so nothing that's passed from pool to pool
+// reaches another contest.
+data Pool { item: Size, wins: F64, share: F64, rest: F64, rival: Size }
 
 fn pools_of(logs: [F64], entrants: [Entrant]) -> List<Pool> {
-  var pools = List<Pool>(), total = Total {}, rival = Size(0)
+  // The strength so far is kept as a multiple of the rival's, so it can't overflow or vanish.
+  var pools = List<Pool>(), rival = Size(0), multiple = 0.0
   pools.reserve(entrants.size)
   for entrant in reverse entrants {
-    item = entrant.item
-    if entrant.is_last { (total, rival) = (Total {}, item) }
-    pools.push(Pool { split: join_pool(edit total, item, logs[item]), wins: entrant.wins, rival })
-    if logs[item] > logs[rival] { rival = item }
+    Entrant { item, wins, is_last } = entrant
+    if is_last { (rival, multiple) = (item, 0.0) }
+    lead = logs[item] - logs[rival]
+    (own, others) = if lead > 0.0 {
+      (1.0, multiple * (-lead).exp())
+    } else {
+      (lead.exp(), multiple)
+    }
+
+    multiple = own + others
+    pools.push(Pool { item, wins, share: own / multiple, rest: others / multiple, rival })
+    if lead > 0.0 { rival = item }
   }
 
   pools.reverse()
@@ -85,7 +93,7 @@ pub fn Derivatives.new(take logs: List<F64>, evidence: Evidence) -> Derivatives 
   // `owed` is how many of the places so far were expected to go to the entrants that are left.
   var owed = 0.0, tension = 0.0
   for at, pool in pools {
-    Split { item, share, rest } = pool.split
+    Pool { item, share, rest, .. } = pool
     surplus = pool.wins * rest - owed * share
     owed = (owed + pool.wins) * rest
     if item == pool.rival { continue }
@@ -112,6 +120,17 @@ pub fn Derivatives.new(take logs: List<F64>, evidence: Evidence) -> Derivatives 
   }
 }
 
+// Returns roughly the total stiffness of each item's springs.
+pub fn Derivatives.stiffness_of_items(self) -> List<F64> {
+  var totals = List.filled(@logs.size, 0.0)
+  for at, pool in @pools {
+    totals[pool.item] += @stiffnesses[at]
+    totals[pool.rival] += @stiffnesses[at]
+  }
+
+  totals
+}
+
 // This is Knuth's two-sum. A math.ExactSum for each item would take 35 times the memory.
 data Sum { rounded: F64 = 0.0, error: F64 = 0.0 }
 
@@ -130,7 +149,7 @@ pub type Curvature { pools: [Pool], stiffnesses: List<F64> }
 pub fn Derivatives.curvature(self, damping: F64) -> Curvature {
   var stiffnesses = copy @stiffnesses, favorite = 0.0
   for at, pool in @pools {
-    item = pool.split.item
+    item = pool.item
     if item == pool.rival { continue }
 
     // An unlisted item's gap is from the favorite for the last listed place.
@@ -145,16 +164,16 @@ pub fn Derivatives.curvature(self, damping: F64) -> Curvature {
 pub fn Curvature.times(self, direction: [F64]) -> List<F64> {
   var stretches = List.filled(@pools.size, 0.0), mean = 0.0
   for at, pool in reverse @pools {
-    stretches[at] = direction[pool.split.item] - mean
-    mean = direction[pool.split.item] - pool.split.rest * stretches[at]
+    stretches[at] = direction[pool.item] - mean
+    mean = direction[pool.item] - pool.rest * stretches[at]
   }
 
   // The pull on the rest of a pool is divided among its items by their shares.
   var pulls = List.filled(direction.size, 0.0), passed_on = 0.0
   for at, pool in @pools {
     pull = @stiffnesses[at] * stretches[at]
-    pulls[pool.split.item] += pull - passed_on * pool.split.share
-    passed_on = passed_on * pool.split.rest + pull
+    pulls[pool.item] += pull - passed_on * pool.share
+    passed_on = passed_on * pool.rest + pull
   }
 
   pulls
@@ -164,8 +183,8 @@ pub fn Curvature.times(self, direction: [F64]) -> List<F64> {
 pub fn Curvature.springs(self) -> List<Spring> {
   var springs = List<Spring>()
   for at, pool in @pools {
-    if pool.split.item == pool.rival { continue }
-    springs.push(Spring { from: pool.split.item, to: pool.rival, stiffness: @stiffnesses[at] })
+    if pool.item == pool.rival { continue }
+    springs.push(Spring { from: pool.item, to: pool.rival, stiffness: @stiffnesses[at] })
   }
 
   springs

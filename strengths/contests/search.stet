@@ -9,6 +9,7 @@ import /problem { Problem }
 import ../curvature { conjugate_gradients, moved }
 import ../maximize { Step }
 import ./derivatives { Derivatives, Evidence }
+import ./headroom { Headroom }
 import ./springs { Network }
 
 // Hard inputs take a few dozen steps, so reaching this would mean that rounding has stalled it.
@@ -19,15 +20,17 @@ const slightest_wins = 1e-9
 
 // The maximum has to be finite, so no group but the whole may be unbeaten.
 pub fn likeliest_logs(size: Size, outcomes: [Outcome]) -> List<F64> fails Problem {
-  climb(size, Evidence.new(size, outcomes, 0.0))
+  climb(size, outcomes, 0.0)
 }
 
 // Credits each item with some wins over everyone, which makes the maximum finite.
 pub fn smoothed_logs(size: Size, outcomes: [Outcome], extra_wins: F64) -> List<F64> fails Problem {
-  climb(size, Evidence.new(size, outcomes, max(extra_wins, slightest_wins)))
+  climb(size, outcomes, max(extra_wins, slightest_wins))
 }
 
-fn climb(size: Size, evidence: Evidence) -> List<F64> fails Problem {
+fn climb(size: Size, outcomes: [Outcome], extra_wins: F64) -> List<F64> fails Problem {
+  evidence = Evidence.new(size, outcomes, extra_wins)
+  headroom = Headroom.new(size, outcomes, evidence.extra_wins)
   var here = Derivatives.new(List.filled(size, 0.0), evidence), damping = 0.01
   for _ in 0..max_steps {
     negligible = negligible_slope(here)
@@ -35,7 +38,7 @@ fn climb(size: Size, evidence: Evidence) -> List<F64> fails Problem {
     if not step.spread.is_finite() { break }
     if max(step.slope, damping) <= negligible { return moved(here.logs, step.direction, 1.0) }
 
-    (next, scale) = advance(here.logs, step, evidence)
+    (next, scale) = advance(here, step, evidence, headroom)
     damping = if scale == 1.0 {
       min(damping / 10.0, step.slope)
     } else {
@@ -69,16 +72,22 @@ fn newton_step(here: Derivatives, damping: F64) -> Step {
 // Halves the step until it's sure to gain, and returns where it ends and how much of it was taken.
 // Rounding would hide a small gain in the likelihood itself. But the slope only falls along a step,
 // so the step gains if the slopes at its middle and its end add up to more than 0.
-fn advance(start: [F64], step: Step, evidence: Evidence) -> (Derivatives, F64) {
-  var scale = 1.0, end = Derivatives.new(moved(start, step.direction, 1.0), evidence)
+fn advance(
+  here: Derivatives,
+  step: Step,
+  evidence: Evidence,
+  headroom: Headroom,
+) -> (Derivatives, F64) {
+  var scale = 1.0
   while not step.is_safe(scale) {
-    end_slope = math.dot(end.gradient, step.direction)
-    if end_slope >= 0.0 { break }
-    middle = Derivatives.new(moved(start, step.direction, scale / 2.0), evidence)
-    if math.dot(middle.gradient, step.direction) + end_slope > 0.0 { break }
-    end = middle
+    rises = headroom.limit(here, step.direction.map(rise => scale * rise))
+    end = Derivatives.new(moved(here.logs, rises, 1.0), evidence)
+    end_slope = math.dot(end.gradient, rises)
+    if end_slope >= 0.0 { return (end, scale) }
+    middle = Derivatives.new(moved(here.logs, rises, 0.5), evidence)
+    if math.dot(middle.gradient, rises) + end_slope > 0.0 { return (end, scale) }
     scale /= 2.0
   }
 
-  (end, scale)
+  (Derivatives.new(moved(here.logs, step.direction, scale), evidence), scale)
 }

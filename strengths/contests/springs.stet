@@ -26,6 +26,7 @@ pub fn Network.new(size: Size, springs: [Spring]) -> Network {
   order = fewest_springs_first(size, springs, edit rng)
   var waiting = Waiting {
     turns: List.filled(size, Size(0)),
+    slots: List.filled(size, Size(0)),
     neighbors: List.filled(size, List<Neighbor>()),
   }
 
@@ -65,7 +66,11 @@ fn fewest_springs_first(size: Size, springs: [Spring], edit rng: random.Rng) -> 
 }
 
 // The springs between the items that haven't had their turn to be removed.
-type Waiting { turns: List<Size>, neighbors: List<List<Neighbor>> }
+type Waiting {
+  turns: List<Size>,
+  neighbors: List<List<Neighbor>>,
+  slots: List<Size>,  // Where each item last came in a list that was being merged.
+}
 
 fn Waiting.add(edit self, spring: Spring) {
   Spring { from, to, stiffness } = spring
@@ -74,7 +79,7 @@ fn Waiting.add(edit self, spring: Spring) {
 }
 
 fn Waiting.remove(edit self, item: Size, edit rng: random.Rng) -> Removal {
-  neighbors = merged(replace(edit @neighbors[item], [])).sorted_by(neighbor => -neighbor.stiffness)
+  neighbors = @take_neighbors(item)
 
   // Each neighbor is joined to a stiffer one, which is picked in proportion to its stiffness.
   var totals = List<F64>(), total = 0.0
@@ -97,12 +102,21 @@ fn Waiting.remove(edit self, item: Size, edit rng: random.Rng) -> Removal {
   Removal { item, neighbors, stiffness }
 }
 
-// Springs to the same item act as one.
-fn merged(neighbors: [Neighbor]) -> List<Neighbor> {
-  var totals = Map<Size, F64>()
-  for neighbor in neighbors {
-    totals.get_or_insert(neighbor.item, 0.0) += neighbor.stiffness
+// Takes away an item's springs, and returns them roughly stiffest first. Those to the same item
+// become one.
+fn Waiting.take_neighbors(edit self, item: Size) -> List<Neighbor> {
+  var merged = List<Neighbor>()
+  for neighbor in replace(edit @neighbors[item], []) {
+    slot = @slots[neighbor.item]
+    if slot < merged.size and merged[slot].item == neighbor.item {
+      merged[slot].stiffness += neighbor.stiffness
+    } else {
+      @slots[neighbor.item] = merged.size
+      merged.push(neighbor)
+    }
   }
 
-  totals.map((item, stiffness) => Neighbor { item, stiffness })
+  // Positive floats are in the same order as their bits, and the first few are quick to sort by.
+  merged.sort_by_int(neighbor => -Int(neighbor.stiffness.bits() >> 50))
+  merged
 }

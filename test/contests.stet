@@ -1,0 +1,106 @@
+// Fits 100,000 contests among 10,000 items, for several shapes of who meets whom.
+
+import random
+import rankings { BadContest, Contest, Mallows, PlackettLuce, Problem }
+import tasks
+
+const size = 10_000
+
+fn check_quickly(what: Str, holds: fn() -> Bool fails Problem | BadContest) {
+  limits = tasks.Limits { cpu: :total(40s) }
+  has_held = tasks.isolated(limits: limits, () => holds()) catch e { panic("{what}: {e}") }
+  if not has_held { panic("{what}: the answer is wrong") }
+}
+
+fn numbers_below(end: Size) -> List<Int> { List.filled_by(end, number => number) }
+
+// Makes ten fields of 2 to 10 for each item, each from a stretch of `width` items.
+fn fields(items: [Int], width: Size, edit rng: random.Rng) -> List<List<Int>> {
+  List.filled_by(10 * items.size, _ => {
+    start = rng.between(0, items.size - width)
+    rng.sample(items[start..start + width], rng.between(2, 10))
+  })
+}
+
+// At the maximum, each item is expected to win as many places as it did.
+fn is_likeliest(model: PlackettLuce<Int>, contests: [Contest<Int>], extra_wins: F64) -> Bool {
+  var surplus = model.strengths().map(((_, share)) => extra_wins * (1.0 - F64(size) * share))
+  for contest in contests {
+    for place, winner in contest.ranking {
+      surplus[winner] += 1.0
+      left = contest.field.filter(item => not contest.ranking[..place].has(item))
+      for (item, share) in model.narrowed(left).strengths() { surplus[item] -= share }
+    }
+  }
+
+  surplus.all(amount => amount.abs() < 1e-8)
+}
+
+fn fit_races(width: Size) {
+  var rng = random.new(1)
+  items = numbers_below(size)
+  truth = Mallows.new(items, 0.8)
+  contests = fields(items, width, edit rng).map(field => {
+    Contest { field, ranking: truth.narrowed(field).draw_top(7, () => rng.float()) }
+  })
+
+  check_quickly("the noise of races within {width}", () => {
+    Mallows.fit_noise_to_contests(items, contests).noise.is_near(0.8, 0.01)
+  })
+
+  check_quickly("the strengths of races within {width}", () => {
+    PlackettLuce.fit_to_contests(items, contests) is :finite(model)
+      and is_likeliest(model, contests, 0.0)
+  })
+
+  check_quickly("the smoothed strengths of races within {width}", () => {
+    is_likeliest(PlackettLuce.fit_smoothed_to_contests(items, contests, 0.5), contests, 0.5)
+  })
+}
+
+// Each item defeats the next nine times in ten.
+fn fit_a_ladder() {
+  contests = List.filled_by(10 * (size - 1), at => {
+    Contest { field: [at / 10, at / 10 + 1], ranking: [at / 10 + Int(at % 10 == 0)] }
+  })
+
+  check_quickly("a ladder", () => {
+    items = random.new(2).sample(numbers_below(size), size)
+    :finite(model) = PlackettLuce.fit_to_contests(items, contests) else return false
+    logs = model.log_strengths().sorted_by(((item, _)) => item)
+    numbers_below(size - 1).all(at => (logs[at].1 - logs[at + 1].1).is_near(F64(9).ln(), 1e-7))
+  })
+}
+
+// The lower number always wins, so the log strengths spread over tens of thousands.
+fn smooth_one_sided_races(count: Size) {
+  var rng = random.new(3)
+  items = numbers_below(size)
+  contests = fields(items, 12, edit rng)[..count].map(field => {
+    Contest { field, ranking: field.sorted().first_items(rng.between(1, 10)) }
+  })
+
+  check_quickly("{count} one-sided races", () => {
+    is_likeliest(PlackettLuce.fit_smoothed_to_contests(items, contests, 1e-6), contests, 1e-6)
+  })
+}
+
+fn fit_a_reference() {
+  var rng = random.new(4)
+  items = numbers_below(1000)
+  truth = Mallows.new(rng.sample(items, 1000), 0.5)
+  contests = fields(items, 1000, edit rng).map(field => {
+    Contest { field, ranking: truth.narrowed(field).draw(() => rng.float()) }
+  })
+
+  check_quickly("a reference", () => Mallows.fit_to_contests(items, contests).model().noise < 0.5)
+}
+
+fn main() {
+  fit_races(size)
+  fit_races(12)
+  fit_a_ladder()
+  smooth_one_sided_races(10_000)
+  smooth_one_sided_races(100_000)
+  fit_a_reference()
+}
