@@ -92,6 +92,24 @@ test "an item that beats the top of a ladder and loses to the bottom is fitted" 
   expect logs[0] > logs[size] > logs[size - 1]
 }
 
+// Only the two upsets join the ladders. As those grow, the likelihood goes from curved to flat.
+test "two ladders whose last items beat each other's first are fitted" {
+  rungs = each(2..25)
+  var contests = [defeat(rungs, rungs + 1), defeat(2 * rungs + 1, 0)].list()
+  for at in 0..2 * rungs + 1 {
+    if at != rungs {
+      contests += List.filled(if at < rungs { 5 } else { 30 }, defeat(at, at + 1))
+    }
+  }
+
+  logs = fitted_logs(2 * rungs + 2, contests)
+  expect_likeliest(logs, contests)
+
+  // The two upsets are equally unlikely.
+  upset = logs[rungs + 1] - logs[rungs]
+  if upset < 30.0 { expect upset.is_near(logs[0] - logs[2 * rungs + 1], 1e-6) }
+}
+
 test "a finite fit to contests is the likeliest, however the fields are listed" (seed: Int) {
   var rng = random.new(seed)
   for size in [2, 3, 6, 15] {

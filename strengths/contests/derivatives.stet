@@ -71,14 +71,10 @@ fn pools_of(logs: [F64], entrants: [Entrant]) -> List<Pool> {
   pools
 }
 
-// A huge upset pulls hard on a spring that's almost slack. This much stiffness for each unit of
-// pull keeps the pull's rounding from causing a long step.
-const least_stiffness = 1e-10
-
 pub type Derivatives {
   pub readonly logs: List<F64>,
   pub readonly gradient: List<F64>,
-  pub readonly tension: F64,  // The total size of the pulls that the gradient was added up from.
+  pub readonly negligible_slope: F64,  // Rounding alone could give a Newton step this much.
   pools: List<Pool>,
   stiffnesses: List<F64>,
 }
@@ -93,17 +89,21 @@ pub fn Derivatives.new(take logs: List<F64>, evidence: Evidence) -> Derivatives 
   // `owed` is how many of the places so far were expected to go to the entrants that are left.
   var owed = 0.0, tension = 0.0
   for at, pool in pools {
-    Pool { item, share, rest, .. } = pool
-    surplus = pool.wins * rest - owed * share
-    owed = (owed + pool.wins) * rest
-    if item == pool.rival { continue }
+    Pool { item, wins, share, rest, rival } = pool
+    places = owed + wins
+    owed = places * rest
+    if item == rival { continue }
 
-    // The strongest of a pool has been handed the surplus of everyone above, and hands that on too.
-    pull = if logs[item] > logs[pool.rival] { owed } else { surplus }
-    sums[item].add(pull)
-    sums[pool.rival].add(-pull)
+    // The strongest of a pool has been handed the pulls of everyone above, and hands those on too.
+    // An underdog's win is added apart from its chance, which may be too slight to show beside it.
+    (won, pull) = if logs[item] > logs[rival] { (0.0, owed) } else { (wins, -places * share) }
+    for term in [won, pull] {
+      sums[item].add(term)
+      sums[rival].add(-term)
+    }
+
     tension += pull.abs()
-    stiffnesses[at] = max(owed * share, least_stiffness * pull.abs())
+    stiffnesses[at] = owed * share
   }
 
   for item in 1..logs.size {
@@ -111,10 +111,12 @@ pub fn Derivatives.new(take logs: List<F64>, evidence: Evidence) -> Derivatives 
     sums[0].add(-evidence.extra_wins)
   }
 
+  // The logs are rounded too, and the larger they are, the coarser that is.
+  coarseness = 1e-13 + 1e-15 * (logs.map(log => log.abs()).max() else 0.0)
   Derivatives {
     gradient: sums.map(sum => sum.rounded + sum.error),
     logs,
-    tension,
+    negligible_slope: tension * coarseness.powi(2),
     pools,
     stiffnesses,
   }

@@ -33,29 +33,18 @@ fn climb(size: Size, outcomes: [Outcome], extra_wins: F64) -> List<F64> fails Pr
   headroom = Headroom.new(size, outcomes, evidence.extra_wins)
   var here = Derivatives.new(List.filled(size, 0.0), evidence), damping = 0.01
   for _ in 0..max_steps {
-    negligible = negligible_slope(here)
-    step = newton_step(here, max(damping, negligible))
+    damping = max(damping, here.negligible_slope)
+    step = newton_step(here, damping)
     if not step.spread.is_finite() { break }
-    if max(step.slope, damping) <= negligible { return moved(here.logs, step.direction, 1.0) }
-
     (next, scale) = advance(here, step, evidence, headroom)
-    damping = if scale == 1.0 {
-      min(damping / 10.0, step.slope)
-    } else {
-      max(damping, negligible) / scale
-    }
 
+    // A step that gains nothing only marks the top if it wasn't the damping that kept it short.
+    if max(step.slope, damping) <= here.negligible_slope { return next.logs }
+    damping = if scale == 1.0 { min(damping / 10.0, step.slope) } else { damping / scale }
     here = next
   }
 
   fail :not_converged
-}
-
-// Rounding alone could give a step this much slope. The larger the logs, the coarser they are.
-fn negligible_slope(here: Derivatives) -> F64 {
-  largest = here.logs.map(log => log.abs()).max() else 0.0
-  precision = 1e-10 + 4.0 * F64.epsilon() * largest
-  here.tension * precision * precision
 }
 
 fn newton_step(here: Derivatives, damping: F64) -> Step {
