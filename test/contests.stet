@@ -70,6 +70,14 @@ fn fit_a_ladder() {
     logs = model.log_strengths().sorted_by(((item, _)) => item)
     numbers_below(size - 1).all(at => (logs[at].1 - logs[at + 1].1).is_near(F64(9).ln(), 1e-7))
   })
+
+  check_quickly("a smoothed ladder whose items are in order", () => {
+    is_likeliest(
+      PlackettLuce.fit_smoothed_to_contests(numbers_below(size), contests, 0.5),
+      contests,
+      0.5,
+    )
+  })
 }
 
 // The lower number always wins, so the log strengths spread over tens of thousands.

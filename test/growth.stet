@@ -1,10 +1,10 @@
 // Gives the fits large inputs of awkward shapes. Each takes a second or so if its work is in
 // proportion to its input, and minutes if it's quadratic.
 
-import rankings { Mallows, PlackettLuce, Problem }
+import rankings { BadContest, Contest, Mallows, PlackettLuce, Problem }
 import tasks
 
-fn check_quickly(what: Str, holds: fn() -> Bool fails Problem) {
+fn check_quickly(what: Str, holds: fn() -> Bool fails Problem | BadContest) {
   limits = tasks.Limits { cpu: :total(20s) }
   has_held = tasks.isolated(limits: limits, () => holds()) catch e { panic("{what}: {e}") }
   if not has_held { panic("{what}: the answer is wrong") }
@@ -93,7 +93,18 @@ fn narrow_a_large_catalog() {
   }))
 }
 
+// The extra wins keep these strengths close, so each item is a rival of thousands of others.
+fn smooth_one_long_contest() {
+  field = numbers_below(100_000)
+  check_quickly("one long contest", () => {
+    model =
+      PlackettLuce.fit_smoothed_to_contests(field + [-1], [Contest { field, ranking: field }], 0.5)
+    model.probability([-1]).is_near(1.0 / 100_001.0, 1e-12)
+  })
+}
+
 fn main() {
+  smooth_one_long_contest()
   narrow_a_large_catalog()
   warn_about_a_long_chain()
   smooth_rankings_that_agree()

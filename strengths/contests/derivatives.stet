@@ -3,10 +3,13 @@
 //
 // Each entrant heads a *pool* of itself and the entrants after it in its contest. The curvature is
 // that of a spring from each entrant to the mean of the rest of its pool, weighted by strength. So
-// the work is in proportion to the fields' sizes, and not to the number of pairs in them.
+// the work is in proportion to the fields' sizes, and not to the number of pairs in them. Extra
+// wins add a spring from each item to a *hub*, which stands for the total strength.
 
+import math
 import /contest { Outcome }
-import ./springs { Spring }
+import ../curvature { conjugate_gradients }
+import ./springs { Network, Spring }
 
 // The entrants of all the contests are kept in one list, with each contest's listed ones first.
 data Entrant {
@@ -15,20 +18,13 @@ data Entrant {
   is_last: Bool,
 }
 
-// The extra wins are held as one contest of everyone, which item 0 wins many times. It then hands
-// `extra_wins` of those to each item.
 pub type Evidence { entrants: List<Entrant>, pub readonly extra_wins: F64 }
 
-// The outcomes are of the numbers below `size`. The extra wins may be 0.
-pub fn Evidence.new(size: Size, outcomes: [Outcome], extra_wins: F64) -> Evidence {
+// The extra wins may be 0.
+pub fn Evidence.new(outcomes: [Outcome], extra_wins: F64) -> Evidence {
   // Only the ratio of the weights matters, and keeping them small stops their sums overflowing.
   unit = max(extra_wins, 1.0)
-  var entrants = outcomes.flat_map(outcome => entrants_of(outcome, 1.0 / unit))
-  if extra_wins > 0.0 {
-    everyone = Outcome { ranking: [0], unlisted: List.filled_by(size - 1, at => Size(at + 1)) }
-    entrants += entrants_of(everyone, extra_wins / unit * F64(size))
-  }
-
+  entrants = outcomes.flat_map(outcome => entrants_of(outcome, 1.0 / unit))
   Evidence { entrants, extra_wins: extra_wins / unit }
 }
 
@@ -77,6 +73,7 @@ pub type Derivatives {
   pub readonly negligible_slope: F64,  // Rounding alone could give a Newton step this much.
   pools: List<Pool>,
   stiffnesses: List<F64>,
+  hub_stiffnesses: List<F64>,  // This is empty if there are no extra wins.
 }
 
 // A group may have a million results among its members, and be held in place by a millionth of a
@@ -106,12 +103,17 @@ pub fn Derivatives.new(take logs: List<F64>, evidence: Evidence) -> Derivatives 
     stiffnesses[at] = owed * share
   }
 
-  for item in 1..logs.size {
-    sums[item].add(evidence.extra_wins)
-    sums[0].add(-evidence.extra_wins)
+  var hub_stiffnesses = List<F64>()
+  if evidence.extra_wins > 0.0 {
+    for item, share in shares_of(logs) {
+      expected_wins = evidence.extra_wins * F64(logs.size) * share
+      sums[item].add(evidence.extra_wins - expected_wins)
+      tension += expected_wins
+      hub_stiffnesses.push(expected_wins)
+    }
   }
 
-  // The logs are rounded too, and the larger they are, the coarser that is.
+  // The larger the logs are, the more coarsely they're rounded.
   coarseness = 1e-13 + 1e-15 * (logs.map(log => log.abs()).max() else 0.0)
   Derivatives {
     gradient: sums.map(sum => sum.rounded + sum.error),
@@ -119,7 +121,16 @@ pub fn Derivatives.new(take logs: List<F64>, evidence: Evidence) -> Derivatives 
     negligible_slope: tension * coarseness.powi(2),
     pools,
     stiffnesses,
+    hub_stiffnesses,
   }
+}
+
+// The shares have to add up to 1 very closely, or the search would never stop raising everyone.
+fn shares_of(logs: [F64]) -> List<F64> {
+  top = logs.max() else 0.0
+  strengths = logs.map(log => (log - top).exp())
+  total = math.exact_sum(strengths)
+  strengths.map(strength => strength / total)
 }
 
 // Returns roughly the total stiffness of each item's springs.
@@ -144,7 +155,7 @@ fn Sum.add(edit self, term: F64) {
 }
 
 // The second derivatives, negated. There's a stiffness for each pool's spring.
-pub type Curvature { pools: [Pool], stiffnesses: List<F64> }
+pub type Curvature { pools: [Pool], stiffnesses: List<F64>, to_hub: List<Spring> }
 
 // A spring across a wide gap is so slack that Newton's method would leap far past where it
 // tightens. So each one is stiffened, by enough that closing its gap would cost about `damping`.
@@ -157,13 +168,30 @@ pub fn Derivatives.curvature(self, damping: F64) -> Curvature {
     // An unlisted item's gap is from the favorite for the last listed place.
     if pool.wins > 0.0 { favorite = max(@logs[item], @logs[pool.rival]) }
     gap = favorite - min(@logs[item], @logs[pool.rival])
-    stiffnesses[at] += damping / (1.0 + gap * gap)
+    stiffnesses[at] += stiffening(damping, gap)
   }
 
-  Curvature { pools: @pools, stiffnesses }
+  top = @logs.max() else 0.0
+  to_hub = List.filled_by(@hub_stiffnesses.size, item => {
+    stiffness = @hub_stiffnesses[item] + stiffening(damping, top - @logs[item])
+    Spring { from: item, to: @logs.size, stiffness }
+  })
+
+  Curvature { pools: @pools, stiffnesses, to_hub }
 }
 
-pub fn Curvature.times(self, direction: [F64]) -> List<F64> {
+fn stiffening(damping: F64, gap: F64) -> F64 { damping / (1.0 + gap * gap) }
+
+// Returns the direction whose product with the curvature is the gradient, to about three digits.
+pub fn Curvature.solve(self, gradient: [F64]) -> List<F64> {
+  // The hub comes after the items, and takes the force that they leave over.
+  forces = if @to_hub.is_empty() { copy gradient } else { gradient + [-math.exact_sum(gradient)] }
+  network = Network.new(forces.size, @rough_springs())
+  moves = conjugate_gradients(forces, direction => @times(direction), left => network.moves(left))
+  moves[..gradient.size].map(move => move - moves[moves.size - 1])
+}
+
+fn Curvature.times(self, direction: [F64]) -> List<F64> {
   var stretches = List.filled(@pools.size, 0.0), mean = 0.0
   for at, pool in reverse @pools {
     stretches[at] = direction[pool.item] - mean
@@ -178,15 +206,29 @@ pub fn Curvature.times(self, direction: [F64]) -> List<F64> {
     passed_on = passed_on * pool.rest + pull
   }
 
+  for spring in @to_hub {
+    pull = spring.stiffness * (direction[spring.from] - direction[spring.to])
+    pulls[spring.from] += pull
+    pulls[spring.to] -= pull
+  }
+
   pulls
 }
 
-// Returns springs that are roughly the same, with each pool's rival standing in for its mean.
-pub fn Curvature.springs(self) -> List<Spring> {
-  var springs = List<Spring>()
-  for at, pool in @pools {
-    if pool.item == pool.rival { continue }
-    springs.push(Spring { from: pool.item, to: pool.rival, stiffness: @stiffnesses[at] })
+// Returns springs that are roughly the same, with a strong item standing in for each pool's mean.
+// It's kept until the pool's strength has doubled. Always taking the strongest would make a mere
+// chain of a large field whose strengths fall slowly.
+fn Curvature.rough_springs(self) -> List<Spring> {
+  var springs = copy @to_hub, stand_in = Size(0), share_stood_for = 0.0
+  for at, pool in reverse @pools {
+    if pool.item == pool.rival {
+      share_stood_for = 0.0
+      continue
+    }
+
+    if share_stood_for < 0.5 { (stand_in, share_stood_for) = (pool.rival, 1.0) }
+    springs.push(Spring { from: pool.item, to: stand_in, stiffness: @stiffnesses[at] })
+    share_stood_for *= pool.rest
   }
 
   springs

@@ -27,7 +27,7 @@ test "they agree with filling each place in turn" (seed: Int) {
   }
 
   outcomes = outcomes_of(Catalog.new(numbers_below(5)), contests)
-  found = Derivatives.new(logs, Evidence.new(5, outcomes + outcomes, 0.0))
+  found = Derivatives.new(logs, Evidence.new(outcomes + outcomes, 0.0))
   for item, slope in found.gradient { expect slope.is_near(gradient[item], 1e-12) }
   for item, pull in found.curvature(0.0).times(direction) { expect pull.is_near(pulls[item], 1e-7) }
 }
@@ -35,7 +35,7 @@ test "they agree with filling each place in turn" (seed: Int) {
 test "many results within a group don't hide a slight pull on it" {
   rankings: List<List<Size>> = [[0, 1, 2, 3], [1, 0, 3, 2], [0, 1, 3, 2]]
   outcomes = List.filled_by(3000, at => Outcome { ranking: rankings[at % 3], unlisted: [] })
-  evidence = Evidence.new(4, outcomes, 0.0)
+  evidence = Evidence.new(outcomes, 0.0)
   gradient = Derivatives.new([F64(2).ln(), 0.0, -45.0, F64(2).ln() - 45.0], evidence).gradient
 
   // Items 2 and 3 have a strength of 3e^-45, against 3 for first place and 1 or 2 for second.

@@ -6,11 +6,10 @@
 import math
 import /contest { Outcome }
 import /problem { Problem }
-import ../curvature { conjugate_gradients, moved }
+import ../curvature { moved }
 import ../maximize { Step }
 import ./derivatives { Derivatives, Evidence }
 import ./headroom { Headroom }
-import ./springs { Network }
 
 // Hard inputs take a few dozen steps, so reaching this would mean that rounding has stalled it.
 const max_steps = 1000
@@ -29,12 +28,12 @@ pub fn smoothed_logs(size: Size, outcomes: [Outcome], extra_wins: F64) -> List<F
 }
 
 fn climb(size: Size, outcomes: [Outcome], extra_wins: F64) -> List<F64> fails Problem {
-  evidence = Evidence.new(size, outcomes, extra_wins)
+  evidence = Evidence.new(outcomes, extra_wins)
   headroom = Headroom.new(size, outcomes, evidence.extra_wins)
   var here = Derivatives.new(List.filled(size, 0.0), evidence), damping = 0.01
   for _ in 0..max_steps {
     damping = max(damping, here.negligible_slope)
-    step = newton_step(here, damping)
+    step = Step.new(here.gradient, here.curvature(damping).solve(here.gradient))
     if not step.spread.is_finite() { break }
     (next, scale) = advance(here, step, evidence, headroom)
 
@@ -45,17 +44,6 @@ fn climb(size: Size, outcomes: [Outcome], extra_wins: F64) -> List<F64> fails Pr
   }
 
   fail :not_converged
-}
-
-fn newton_step(here: Derivatives, damping: F64) -> Step {
-  curvature = here.curvature(damping)
-  network = Network.new(here.logs.size, curvature.springs())
-  direction = conjugate_gradients(
-    here.gradient,
-    moves => curvature.times(moves),
-    forces => network.moves(forces),
-  )
-  Step.new(here.gradient, direction)
 }
 
 // Halves the step until it's sure to gain, and returns where it ends and how much of it was taken.
