@@ -62,7 +62,27 @@ pub fn Catalog.positions_of(self, ranking: [Item]) -> List<Size> fails Problem {
 
 // Checks a caller's field, and returns a catalog of just its items, in this one's order.
 pub fn Catalog.narrowed(self, field: [Item]) -> Catalog<Item> fails Problem {
-  Catalog.new(@items_at(@positions_of(field).sorted()))
+  claim succeeds == (field.all_distinct(item => item) and field.all(item => @items.has(item)))
+  claim if succeeds { result.items == @items.filter(item => field.has(item)) }
+
+  positions = @positions_of(field).sorted()
+  proof picking_in_order_filters(@items, positions, field)
+  Catalog.new(@items_at(positions))
+}
+
+proof fn picking_in_order_filters<Item: Exact>(items: [Item], positions: [Size], field: [Item]) {
+  require every at, position in positions {
+    position < items.size and every earlier in positions[..at] { earlier < position }
+  }
+
+  require every position, item in items { positions.has(position) == field.has(item) }
+  claim positions.map(position => items[position]) == items.filter(item => field.has(item))
+  decreases items.size
+
+  if items.last() is some(last) {
+    earlier = positions[..positions.size - Int(field.has(last))]
+    picking_in_order_filters(items[..items.size - 1], earlier, field)
+  }
 }
 
 // Checks the rankings that a model is to be fitted to, and returns them as positions.

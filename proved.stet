@@ -1,9 +1,9 @@
-// Laws about draws. A claim on a draw can't say what its `random` returned, so each of these makes
-// a real draw from a list of numbers, and returns how many of them it used.
+// Laws about draws and fits. A claim on a draw can't say what its `random` returned, so the first
+// two make a real draw from a list of numbers, and return how many of them they used.
 //
 // `uses nothing` says that a draw can't read a clock or any randomness but those numbers.
 
-import ./rankings { Mallows, PlackettLuce, Problem }
+import ./rankings { BadContest, Contest, Mallows, PlackettLuce, Problem }
 
 spec fn are_valid(numbers: [F64]) -> Bool {
   every number in numbers { 0.0 <= number < 1.0 }
@@ -51,4 +51,17 @@ pub fn draw_by_strength(model: PlackettLuce<Int>, count: Size?, numbers: [F64]) 
   }
 
   used
+}
+
+// Replaying a contest under the noise that was fitted to it ranks its whole field, and nobody else.
+pub fn replay_near_reference(reference: [Int], contest: Contest<Int>, number: F64) -> List<Int>
+    fails Problem | BadContest {
+  claim if succeeds {
+    every item: Int { result.has(item) == contest.field.has(item) }
+  }
+
+  model = Mallows.fit_noise_to_contests(reference, [contest]).narrowed(contest.field)
+  ranking = model.draw(() => number)
+  proof pigeonhole(ranking, item => item, model.reference())
+  ranking
 }

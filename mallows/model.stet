@@ -1,5 +1,5 @@
 import ../catalog { Catalog, can_fit }
-import ../contest { BadContest, Contest, outcomes_of }
+import ../contest { BadContest, Contest, can_fit_contests, outcomes_of }
 import ../orders/swaps
 import ../problem { Problem }
 import ../uniform { Uniform }
@@ -61,6 +61,9 @@ pub fn Mallows.fit_noise(reference: [Item], rankings: [List<Item>]) -> Mallows<I
 // Like `fit_noise`, but each contest is judged by the model narrowed to its field.
 pub fn Mallows.fit_noise_to_contests(reference: [Item], contests: [Contest<Item>]) -> Mallows<Item>
     fails Problem | BadContest {
+  claim succeeds == can_fit_contests(reference, contests)
+  claim if succeeds { result.reference() == reference }
+
   catalog = Catalog.new(reference)
   outcomes = outcomes_of(catalog, contests)
 
@@ -115,8 +118,20 @@ pub fn Mallows.fit(items: [Item], rankings: [List<Item>]) -> MallowsFit<Item> fa
 // Like `fit`, but each contest is judged by the model narrowed to its field.
 pub fn Mallows.fit_to_contests(items: [Item], contests: [Contest<Item>]) -> MallowsFit<Item>
     fails Problem | BadContest {
+  claim succeeds == can_fit_contests(items, contests)
+
+  // The reference has each of the items once.
+  claim if succeeds {
+    result.model().reference().size == items.size
+      and result.model().reference().all_distinct(item => item)
+      and every item in items { result.model().reference().has(item) }
+  }
+
+  claim if succeeds and items.size <= 16 { result is :likeliest(_) }
+
   catalog = Catalog.new(items)
   found = consensus.find(Votes.of_contests(items.size, outcomes_of(catalog, contests)))
+  proof pigeonhole_in_range(found.order, position => position, 0, items.size)
   model = Mallows<Item>.fit_noise_to_contests(catalog.items_at(found.order), contests)
   if found.is_best { :likeliest(model) } else { :approximate(model) }
 }
@@ -139,6 +154,11 @@ pub fn Mallows.reference(self) -> [Item] { @catalog.items }
 
 // Returns the model of just the field's items, in the reference's order and with the same noise.
 pub fn Mallows.narrowed(self, field: [Item]) -> Mallows<Item> fails Problem {
+  claim succeeds == (field.all_distinct(item => item) and field.all(item => @reference().has(item)))
+  claim if succeeds {
+    result.reference() == @reference().filter(item => field.has(item)) and result.noise == @noise
+  }
+
   from_catalog(@catalog.narrowed(field), @noise)
 }
 

@@ -63,6 +63,9 @@ pub fn count(ranking: [Size]) -> Int {
 
 // Like `count`, but only for the pairs within a sorted field, which has all of the ranking's items.
 pub fn count_among(ranking: [Size], field: [Size]) -> Int {
+  proved require ranking.all_distinct(item => item), field.is_sorted()
+  proved require every item in ranking { field.has(item) }
+
   count(ranking.map(item => field.partition_point(other => other < item)))
 }
 

@@ -1,5 +1,5 @@
 import ../catalog { Catalog, can_fit }
-import ../contest { BadContest, Contest, Outcome, outcomes_of }
+import ../contest { BadContest, Contest, Outcome, can_fit_contests, outcomes_of }
 import ../problem { Problem }
 import ../uniform
 import ./contests/defeats
@@ -51,6 +51,14 @@ pub fn PlackettLuce.log_strengths(self) -> List<(Item, F64)> {
 
 // Returns the model of just the field's items, in this one's order and with the same strengths.
 pub fn PlackettLuce.narrowed(self, field: [Item]) -> PlackettLuce<Item> fails Problem {
+  claim succeeds == (field.all_distinct(item => item) and field.all(item => @items().has(item)))
+  claim if succeeds { result.items() == @items().filter(item => field.has(item)) }
+  claim if succeeds {
+    every at, item in result.items() {
+      every position, same in @items() { item != same or result.logs[at] == @logs[position] }
+    }
+  }
+
   catalog = @catalog.narrowed(field)
   logs = @catalog.positions_of(catalog.items).map(position => @logs[position])
   PlackettLuce { catalog, logs }
@@ -234,6 +242,9 @@ NeverCompared<Item: Key + Copy + Owned + Shown> is Shown {
 // `fit_smoothed_to_contests` can still give a model.
 pub fn PlackettLuce.fit_to_contests(items: [Item], contests: [Contest<Item>]) -> ContestFit<Item>
     fails Problem | BadContest {
+  claim if succeeds { can_fit_contests(items, contests) }
+  claim if succeeds and result is :finite(model) { model.items() == items }
+
   outcomes = outcomes_of(Catalog.new(items), contests)
   if not defeats.is_every_group_beaten(items.size, outcomes) { return warning_for(items, outcomes) }
 
@@ -289,6 +300,10 @@ pub fn PlackettLuce.fit_smoothed_to_contests(
   contests: [Contest<Item>],
   extra_wins: F64,
 ) -> PlackettLuce<Item> fails Problem | BadContest {
+  claim if succeeds {
+    can_fit_contests(items, contests) and result.items() == items
+  }
+
   check_extra_wins(extra_wins)
   outcomes = outcomes_of(Catalog.new(items), contests)
   logs = if has_only_full_fields(items.size, outcomes) {
