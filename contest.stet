@@ -108,7 +108,7 @@ pub spec fn can_fit_contests<Item: Key + Copy + Owned>(
     and every contest in contests { is_valid(contest, items) }
 }
 
-spec fn is_valid<Item: Key + Copy + Owned>(contest: Contest<Item>, items: [Item]) -> Bool {
+pub spec fn is_valid<Item: Key + Copy + Owned>(contest: Contest<Item>, items: [Item]) -> Bool {
   contest.field.all_distinct(item => item)
     and contest.ranking.all_distinct(item => item)
     and (every item in contest.field { items.has(item) })

@@ -245,8 +245,36 @@ pub fn PlackettLuce.fit_to_contests(items: [Item], contests: [Contest<Item>]) ->
   claim if succeeds { can_fit_contests(items, contests) }
   claim if succeeds and result is :finite(model) { model.items() == items }
 
+  // It warns exactly if some group short of everyone never lost to an outsider.
+  claim if can_fit_contests(items, contests) {
+    every group: List<Item> {
+      if group.size > 0 and splits(group, items) and defeats.never_lost(group, contests) {
+        succeeds and result is not :finite(_)
+      }
+    }
+  }
+
+  claim if succeeds and result is not :finite(_) {
+    any group: List<Item> {
+      group.size > 0 and splits(group, items) and defeats.never_lost(group, contests)
+    }
+  }
+
   outcomes = outcomes_of(Catalog.new(items), contests)
-  if not defeats.is_every_group_beaten(items.size, outcomes) { return warning_for(items, outcomes) }
+  if defeats.any_unbeaten(items.size, outcomes) is some(flags) {
+    spec group = range_list(0, items.size).filter(at => flags[at]).map(at => items[at])
+    proof defeats.naming_keeps_unbeaten(items, outcomes, flags, contests, group)
+    prove 0 < group.size <= items.size and splits(group, items)
+    return warning_for(items, outcomes)
+  }
+
+  prove every group: List<Item> {
+    if group.size > 0 and splits(group, items) { not defeats.never_lost(group, contests) }
+  } by {
+    numbered = defeats.Flags { flags: items.map(item => group.has(item)) }
+    defeats.naming_keeps_unbeaten(items, outcomes, numbered.flags, contests, group)
+    prove defeats.splits(numbered.flags, items.size)
+  }
 
   logs = if has_only_full_fields(items.size, outcomes) {
     observations = outcomes.map(outcome => Observation { ranking: outcome.ranking, weight: 1.0 })

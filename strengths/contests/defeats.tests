@@ -25,7 +25,7 @@ test "it finds what trying every group finds" (seed: Int) {
     unbeaten = groups.filter(group => not beat(contests, without(items, group), group))
     flags = smallest_unbeaten(size, outcomes)
     expect items.filter(item => flags[item]) == unbeaten.min_by(group => (group.size, group[0]))
-    expect is_every_group_beaten(size, outcomes) == (unbeaten == [items])
+    expect (any_unbeaten(size, outcomes) is none) == (unbeaten == [items])
 
     apart = unbeaten.filter(group => not beat(contests, group, without(items, group)))
     finest = apart.filter(group => apart.count(other => without(other, group).is_empty()) == 1)
