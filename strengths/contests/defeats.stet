@@ -27,17 +27,11 @@ pub fn any_unbeaten(size: Size, outcomes: [Outcome]) -> List<Bool>? {
   // Such a group either has item 0 and all who are above it by a chain of defeats, or else it lacks
   // item 0 and all who are below it.
   above = reached_from_first(size, pairs)
-  if above.has(false) {
-    proof links_are_enough(above, outcomes, pairs)
-    return above
-  }
+  if above.has(false) { return above }
 
   wins = pairs.map(((loser, winner)) => (winner, loser))
   not_below = reached_from_first(size, wins).map(is_reached => not is_reached)
-  if not_below.has(true) {
-    proof links_are_enough(not_below, outcomes, pairs)
-    return not_below
-  }
+  if not_below.has(true) { return not_below }
 
   prove every group: Flags {
     if group.flags.size == size and is_closed(group.flags, pairs) and not group.flags[0] {
@@ -63,7 +57,6 @@ fn reached_from_first(size: Size, edges: [(Int, Int)]) -> List<Bool> {
 
   var targets = List.filled(size, List<Int>())
   for at, edge in edges {
-    invariant targets.size == size
     invariant every from, list in targets {
       every to: Int { list.has(to) == edges[..at].has((from, to)) }
     }
@@ -73,7 +66,6 @@ fn reached_from_first(size: Size, edges: [(Int, Int)]) -> List<Bool> {
 
   var reached = List.filled(size, false), waiting: List<Int> = [0]
   while waiting.pop() is some(item) {
-    invariant reached.size == size and (reached[0] or waiting.has(0))
     invariant every next in waiting { 0 <= next < size }
     invariant every edge in edges {
       if reached[edge.0] { reached[edge.1] or waiting.has(edge.1) }
@@ -208,12 +200,7 @@ proof fn outsider_only_beat_outsiders(group: [Bool], outcome: Outcome, place: In
   claim has_none_after(group, outcome, place)
   decreases outcome.ranking.size - place
 
-  if place + 1 < outcome.ranking.size {
-    prove is_link(outcome, outcome.ranking[place + 1], outcome.ranking[place])
-    outsider_only_beat_outsiders(group, outcome, place + 1)
-  } else {
-    prove every item in outcome.unlisted { is_link(outcome, item, outcome.ranking[place]) }
-  }
+  if place + 1 < outcome.ranking.size { outsider_only_beat_outsiders(group, outcome, place + 1) }
 }
 
 // Whether an outsider is only ever listed once all of the group's members in the field have been.
