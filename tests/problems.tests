@@ -1,6 +1,6 @@
 // What a refusal tells the caller.
 
-import rankings { Mallows, PlackettLuce, Problem }
+import rankings { Mallows, PlackettLuce, Problem, StrengthFit }
 import ./helpers { numbers_below }
 
 fn refusal(call: fn() fails Problem) -> Text {
@@ -39,4 +39,26 @@ test "bad input to a fit is refused with what was wrong" {
 test "too many swaps are refused with the most that noise can give" {
   expect refusal(() => { _ = Mallows.with_expected_swaps(numbers_below(10), 30.0) })
     == "the mean number of swapped pairs must be from 0 to 22.5, but it's 30"
+}
+
+// Callers match on every case of these, so a new case would stop their programs compiling.
+fn is_callers_fault(problem: Problem) -> Bool {
+  match problem {
+    :repeated_item(_) | :unknown_item(_) | :bad_noise(_) | :bad_strength(_) => true
+    :bad_random_number(_) | :unreachable_swaps(_, _) | :bad_ranking(_, _) => true
+    :no_rankings | :bad_extra_wins(_) => true
+    :not_converged => false
+  }
+}
+
+fn is_finite(fit: StrengthFit<Int>) -> Bool {
+  match fit {
+    :finite(_) => true
+    :no_finite_estimate(_) => false
+  }
+}
+
+test "a program that matches on every case still compiles" {
+  expect is_finite(PlackettLuce.fit([1], [[1]]))
+  expect PlackettLuce.fit([1], []) fails problem and is_callers_fault(problem)
 }
