@@ -45,5 +45,6 @@ None.
   fine as possible, in order of their first items. An item that never took part is a part alone.
 - Of equally small unbeaten groups, the winners are the one with the earliest item. Both warnings
   list items in the order given.
-- With contests too, an extra win is a win over all the items.
+- With contests too, an extra win is a win over all the items. But unless every field has them all,
+  fewer than 1e-9 count as 1e-9, so leads stop growing there.
 - Contests are checked in order, each one's field before its ranking, even if the ranking is empty.

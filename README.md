@@ -1,7 +1,7 @@
 # rankings
 A Stet package that draws rankings which are mostly right and sometimes surprising, for testing a
 voting rule or varying a results page. It gives each ranking's probability, and fits its models to
-rankings that you've observed.
+rankings that you've observed, even if only some of the items took part in each.
 
 - **`Mallows`** takes a reference order and a noise from 0 to 1. Each swapped pair multiplies a
   ranking's probability by the noise, so 0 gives the reference and 1 gives a fair shuffle.
@@ -35,7 +35,8 @@ demo/main.stet is a longer example.
 ## Calls
 A ranking is a list of items, best first. Items can be texts, integers or any other type that can be
 a Map's key. A shorter list is **top-only**: the items that it leaves out came below all that it
-lists. Every call that takes rankings accepts both kinds.
+lists. Every call that takes rankings accepts both kinds. If those items didn't take part, see
+[Contests](#contests).
 
 The package has no randomness of its own. `random` is your function, which returns a number that's
 at least 0 and less than 1. Bad input fails with a `Problem` that says what was wrong, except
@@ -47,6 +48,7 @@ that `count` is a `Size`, so passing a negative one panics.
 | `draw_top(count, random)` | Just the first places of that ranking. |
 | `probability(ranking)` | The chance that a draw begins that way, by the model's formula. |
 | `log_probability(ranking)` | Its logarithm, for long rankings whose chance would round to 0. |
+| `narrowed(field)` | The model of just those items, in this one's order, with the same noise or strengths. Its cost depends only on the field's size. |
 
 | `Mallows` | |
 |-|-|
@@ -69,6 +71,44 @@ a few seconds with either model, or up to about 15 with `Mallows.fit` if they're
 disagree. With a handful of rankings of 10,000 items, it takes about 3 seconds if they mostly agree,
 and up to a minute if they're random. 50,000 items take a minute or two even if they mostly agree.
 
+## Contests
+A **field** is the items that took part, in any order. A `Contest` is a field with a full or top-only
+ranking of it. Each listed item beats those listed after it and the field's unlisted items. A contest
+says nothing about the items outside its field.
+
+```stet
+races: List<Contest<Text>> = [
+  Contest { field: ["ann", "bo", "cy"], ranking: ["bo"] },
+  Contest { field: ["bo", "di"], ranking: ["di", "bo"] },
+]
+model = PlackettLuce<Text>.fit_smoothed_to_contests(["ann", "bo", "cy", "di"], races, 0.5)
+Console.print("Di beats Ann with a chance of {model.narrowed(["ann", "di"]).probability(["di"])}")
+```
+
+Each fit has a twin, which judges each contest by the model narrowed to its field.
+
+| | |
+|-|-|
+| `Mallows.fit_noise_to_contests(reference, contests)` | The likeliest noise. |
+| `Mallows.fit_to_contests(items, contests)` | `:likeliest(model)`, or perhaps `:approximate(model)` if more than 16 items are listed. |
+| `PlackettLuce.fit_to_contests(items, contests)` | `:never_compared(warning)` if the items fall into `parts` where nobody beat anybody in another part. Otherwise `:no_finite_estimate(warning)`, whose `winners` are the smallest group that no outsider beat, or `:finite(model)` if there's none. |
+| `PlackettLuce.fit_smoothed_to_contests(items, contests, extra_wins)` | Always finite strengths. An extra win is a win over all the items. |
+
+These can fail with a `BadContest` as well as a `Problem`. It's `:repeated_in_field`,
+`:unknown_in_field`, `:repeated_in_ranking` or `:outsider_in_ranking`, with the contest's index and
+then the item's.
+
+Fitting strengths to 100,000 contests of 2 to 10 among 10,000 items takes 1 to 5 seconds, or up to
+about 25 if the smoothing is slight and there are almost no upsets. Fitting the noise takes under a
+second, and so does fitting a reference to 10,000 such contests among 1,000 items.
+
+When some field lacks an item, there are three limits:
+- Extra wins below 0.000001 may cost some accuracy, and fewer than 1e-9 count as 1e-9.
+- If a group is held in place only by upsets at odds beyond about 1e20 to 1, floats can't tell its
+  likeliest level from those nearby, and you get one of them.
+- An `:approximate` reference can be far from the best if each item met only a few others, as on a
+  ladder. Strengths suit such results better.
+
 ## What's proved
 The proofs are checked for items that are Ints. Except where it says so, they don't rule out a panic
 or a call that never ends.
@@ -79,6 +119,11 @@ or a call that never ends.
   can't panic, though the depth of a Mallows draw's recursion, which is logarithmic, isn't covered.
 - It has the right length, never repeats an item, and has only the model's items.
 - With zero noise, a draw is the reference order, and a top-only draw is the start of it.
+
+**Narrowing**
+- `narrowed` accepts every field of distinct, known items, and nothing else. Its model has just the
+  field's items, in the original order, with the same noise or log strengths. So a draw from it has
+  no other item.
 
 **Probabilities**
 - `swapped_pairs` counts exactly the pairs that a ranking and the reference disagree on.
@@ -100,6 +145,14 @@ or a call that never ends.
 - A model from `PlackettLuce.fit` or `fit_smoothed` has the given items, in that order. That the
   search for its strengths succeeds is only tested.
 
+**Fits to contests**
+- Both Mallows fits accept all valid input, and nothing else. A fitted reference has each of the given
+  items once, and is marked `:likeliest` if there are at most 16.
+- Both strength fits refuse bad items or contests, and their models have the given items, in order.
+- `PlackettLuce.fit_to_contests` warns exactly if some group short of everyone never lost to an
+  outsider, where missing a contest is neither a loss nor a win. Which warning it gives, and whom that
+  names, is only tested.
+
 **Speed**
 - Once the items have been looked up, the work of counting a ranking's swapped pairs is limited by
   its own length, however long the reference is. That of finding an unbeaten group is in proportion
@@ -118,8 +171,12 @@ or a call that never ends.
   many more rankings, for whole numbers and fractions, down to the smallest float.
 - That the fits finish promptly on long rankings that almost agree (strengths only), and on short
   lists from a million items.
-- Which `Problem` a refusal gives, and its words. No test reaches `:not_converged`, since we know of
-  no input that causes it.
+- That the fits to contests are the likeliest, which includes that missing a contest doesn't count in
+  the fitted numbers, and that full fields give the answers of their rankings alone.
+- A contest warning's parts and winners, against trying every group of up to 6 items.
+- That narrowing a million items is cheap, and that 100,000 contests are fitted promptly.
+- Which `Problem` or `BadContest` a refusal gives, and its words. No test reaches `:not_converged`,
+  since we know of no input that causes it.
 
 ## What's checked at run time
 - That each random number is in range, on every draw.

@@ -1,7 +1,7 @@
 // Simulates a poll about trees, and then works back from the ballots to what the voters like.
 
 import random
-import rankings { Mallows, PlackettLuce }
+import rankings { Contest, Mallows, PlackettLuce }
 
 fn main() {
   trees: List<Text> = ["oak", "ash", "birch", "cedar", "elm"]
@@ -23,6 +23,18 @@ fn main() {
 
   Console.print("Keeping only the ballots that put oak first:")
   print_strengths(trees, ballots.filter(ballot => ballot[0] == "oak"))
+
+  Console.print("Showing each voter just three of the trees:")
+  contests = List.filled_by(500, _ => {
+    field = rng.sample(trees, 3)
+    Contest { ranking: voters.narrowed(field).draw(() => rng.float()), field }
+  })
+
+  match PlackettLuce.fit_to_contests(trees, contests) {
+    :finite(model) => print_shares(model)
+    :no_finite_estimate(warning) => Console.print("  warning: {warning}")
+    :never_compared(warning) => Console.print("  warning: {warning}")
+  }
 }
 
 fn print_strengths(trees: [Text], ballots: [List<Text>]) {
@@ -34,6 +46,10 @@ fn print_strengths(trees: [Text], ballots: [List<Text>]) {
     }
   }
 
+  print_shares(model)
+}
+
+fn print_shares(model: PlackettLuce<Text>) {
   shares = model.strengths().map(((tree, strength)) => "{tree} {strength.to_fixed(4)}")
   Console.print("  strengths: {shares.join(", ")}")
 }

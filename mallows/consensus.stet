@@ -1,4 +1,4 @@
-// Looks for the order that has the fewest swapped pairs against some rankings, which is known as
+// Looks for the order that has the fewest swapped pairs against some votes, which is known as
 // their Kemeny consensus. Whatever the noise, that's the likeliest reference.
 //
 // The problem is NP-hard. So this improves a good guess one move at a time, and then splits it into
