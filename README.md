@@ -99,8 +99,8 @@ These can fail with a `BadContest` as well as a `Problem`. It's `:repeated_in_fi
 then the item's.
 
 Fitting strengths to 100,000 contests of 2 to 10 among 10,000 items takes 1 to 5 seconds, or up to
-about 25 if the smoothing is slight and there are almost no upsets. Fitting the noise takes under a
-second, and so does fitting a reference to 10,000 such contests among 1,000 items.
+about 40 if upsets are rare and there's little or no smoothing. Fitting the noise takes
+under a second, and so does fitting a reference to 10,000 such contests among 1,000 items.
 
 When some field lacks an item, there are three limits:
 - Extra wins below 0.000001 may cost some accuracy, and fewer than 1e-9 count as 1e-9.

@@ -11,7 +11,7 @@ import ../maximize { Step }
 import ./derivatives { Derivatives, Evidence }
 import ./headroom { Headroom }
 
-// Hard inputs take up to a hundred steps, so reaching this would mean that rounding has stalled it.
+// Hard inputs take about a hundred steps, so reaching this would mean that rounding has stalled it.
 const max_steps = 1000
 
 // Fewer extra wins would be lost in the rounding of the real ones, so they count as this many.
