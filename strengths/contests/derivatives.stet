@@ -186,7 +186,7 @@ fn stiffening(damping: F64, gap: F64) -> F64 { damping / (1.0 + gap * gap) }
 pub fn Curvature.solve(self, gradient: [F64]) -> List<F64> {
   // The hub comes after the items, and takes the force that they leave over.
   forces = if @to_hub.is_empty() { copy gradient } else { gradient + [-math.exact_sum(gradient)] }
-  network = Network.new(forces.size, @rough_springs())
+  network = @rough_network(forces.size)
   moves = conjugate_gradients(forces, direction => @times(direction), left => network.moves(left))
   moves[..gradient.size].map(move => move - moves[moves.size - 1])
 }
@@ -218,18 +218,36 @@ fn Curvature.times(self, direction: [F64]) -> List<F64> {
 // Returns springs that are roughly the same, with a strong item standing in for each pool's mean.
 // It's kept until the pool's strength has doubled. Always taking the strongest would make a mere
 // chain of a large field whose strengths fall slowly.
-fn Curvature.rough_springs(self) -> List<Spring> {
-  var springs = copy @to_hub, stand_in = Size(0), share_stood_for = 0.0
+//
+// An item with under a tenth of the strength hardly moves the mean, and standing in for it would
+// pin that item down. So there a joint stands in, tied as firmly as the springs that it takes over
+// from.
+fn Curvature.rough_network(self, size: Size) -> Network {
+  var springs = copy @to_hub, joints = Size(0), rival_share = 0.0
+  var stand_in = Size(0), share_stood_for = 0.0, stiffness_held = 0.0
   for at, pool in reverse @pools {
     if pool.item == pool.rival {
-      share_stood_for = 0.0
+      (share_stood_for, rival_share) = (0.0, 1.0)
       continue
     }
 
-    if share_stood_for < 0.5 { (stand_in, share_stood_for) = (pool.rival, 1.0) }
+    if share_stood_for < 0.5 {
+      if rival_share < 0.1 {
+        springs.push(Spring { from: size + joints, to: stand_in, stiffness: stiffness_held })
+        stand_in = size + joints
+        joints += 1
+      } else {
+        stand_in = pool.rival
+      }
+
+      (share_stood_for, stiffness_held) = (1.0, 0.0)
+    }
+
     springs.push(Spring { from: pool.item, to: stand_in, stiffness: @stiffnesses[at] })
+    stiffness_held += @stiffnesses[at]
     share_stood_for *= pool.rest
+    rival_share = max(pool.share, rival_share * pool.rest)
   }
 
-  springs
+  Network.new(size, joints, springs)
 }

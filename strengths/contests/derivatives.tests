@@ -42,3 +42,25 @@ test "many results within a group don't hide a slight pull on it" {
   expected = 3.0 * F64(-45).exp() * (3000.0 / 3.0 + 2000.0 / 1.0 + 1000.0 / 2.0)
   expect (gradient[0] + gradient[1]).is_near(expected, 1e-6 * expected)
 }
+
+test "a long field of close strengths is solved in a few passes" {
+  size = 20_000
+  spread = each(1.0, 10.0, 100.0)
+  outcome = Outcome { ranking: List.filled_by(size, item => Size(item)), unlisted: [] }
+  logs = List.filled_by(size, item => -spread * F64(item) / F64(size))
+  here = Derivatives.new(logs, Evidence.new([outcome], 0.0))
+  curvature = here.curvature(0.0)
+  network = curvature.rough_network(size)
+
+  var passes = 0
+  _ = conjugate_gradients(
+    here.gradient,
+    direction => curvature.times(direction),
+    left => {
+      passes += 1
+      network.moves(left)
+    },
+  )
+
+  expect passes <= 20
+}

@@ -18,12 +18,21 @@ data Neighbor { item: Size, stiffness: F64 }
 data Removal { item: Size, neighbors: List<Neighbor>, stiffness: F64 }
 
 // The last item is never removed, and stays still.
-pub type Network { removals: List<Removal> }
+pub type Network { removals: List<Removal>, joints: Size }
 
-// The springs have to connect all the numbers below `size`.
-pub fn Network.new(size: Size, springs: [Spring]) -> Network {
+// A *joint* is a point where springs meet and no force acts. The joints are numbered after the
+// items, and the springs have to connect them all.
+pub fn Network.new(items: Size, joints: Size, springs: [Spring]) -> Network {
+  size = items + joints
   var rng = random.new(0)  // A fixed seed gives the same input the same fit.
-  order = fewest_springs_first(size, springs, edit rng)
+  var order = fewest_springs_first(size, springs, edit rng)
+
+  // If only a joint stayed still, rounding could make all the items drift together.
+  var last_item = size - 1
+  while order[last_item] >= items { last_item -= 1 }
+  still = order.remove(last_item)
+  order.push(still)
+
   var waiting = Waiting {
     turns: List.filled(size, Size(0)),
     slots: List.filled(size, Size(0)),
@@ -34,23 +43,24 @@ pub fn Network.new(size: Size, springs: [Spring]) -> Network {
   for spring in springs { waiting.add(spring) }
 
   removals = order[..size - 1].map(item => waiting.remove(item, edit rng))
-  Network { removals }
+  Network { removals, joints }
 }
 
 // Returns how far each item moves under these forces, which add up to 0.
 pub fn Network.moves(self, forces: [F64]) -> List<F64> {
-  var loads = copy forces
+  var loads = forces + List.filled(@joints, 0.0)
   for removal in @removals {
     stretch = loads[removal.item] / removal.stiffness
     for neighbor in removal.neighbors { loads[neighbor.item] += neighbor.stiffness * stretch }
   }
 
-  var moves = List.filled(forces.size, 0.0)
+  var moves = List.filled(loads.size, 0.0)
   for removal in reverse @removals {
     pull = math.sum_of(removal.neighbors, neighbor => neighbor.stiffness * moves[neighbor.item])
     moves[removal.item] = (loads[removal.item] + pull) / removal.stiffness
   }
 
+  moves.truncate(forces.size)
   moves
 }
 

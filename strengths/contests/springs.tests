@@ -9,7 +9,16 @@ fn forces_for(springs: [Spring], moves: [F64]) -> List<F64> {
   forces
 }
 
-expect Network.new(1, []).moves([0.0]) == [0.0]
+expect Network.new(1, 0, []).moves([0.0]) == [0.0]
+
+test "a joint passes forces on, and it's an item that stays still" {
+  springs = List.filled_by(3, from => Spring { from, to: 3, stiffness: 2.0 })
+  expect Network.new(3, 1, springs).moves([1.0, 2.0, -3.0]).has(0.0)
+
+  in_series = List.filled_by(2, from => Spring { from, to: 2, stiffness: 2.0 })
+  moves = Network.new(2, 1, in_series).moves([3.0, -3.0])
+  expect moves.size == 2 and moves[0] - moves[1] == 3.0
+}
 
 // No item of a ring has more than two neighbors, so nothing is left to chance.
 test "a ring with some doubled springs is solved exactly" (seed: Int) {
@@ -20,7 +29,7 @@ test "a ring with some doubled springs is solved exactly" (seed: Int) {
   })
 
   moves = List.filled_by(size, _ => rng.float())
-  found = Network.new(size, springs).moves(forces_for(springs, moves))
+  found = Network.new(size, 0, springs).moves(forces_for(springs, moves))
   for item in 1..size {
     expect (found[item] - found[0]).is_near(moves[item] - moves[0], 1e-9)
   }
@@ -36,7 +45,7 @@ test "the work that forces do on a band, a grid or a tangle is right to a factor
 
   for moves in [List.filled_by(900, _ => rng.float()), List.filled_by(900, item => F64(item))] {
     forces = forces_for(springs, moves)
-    found = Network.new(900, springs).moves(forces)
+    found = Network.new(900, 0, springs).moves(forces)
     expect 0.5 < math.dot(forces, found) / math.dot(forces, moves) < 2.0
   }
 }
