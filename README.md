@@ -174,7 +174,8 @@ or a call that never ends.
 - That the fits to contests are the likeliest, which includes that missing a contest doesn't count in
   the fitted numbers, and that full fields give the answers of their rankings alone.
 - A contest warning's parts and winners, against trying every group of up to 6 items.
-- That narrowing a million items is cheap, and that 100,000 contests are fitted promptly.
+- That narrowing a million items is cheap, that 100,000 contests are fitted promptly, and that a few
+  contests of 100,000 items are smoothed promptly.
 - Which `Problem` or `BadContest` a refusal gives, and its words. No test reaches `:not_converged`,
   since we know of no input that causes it.
 

@@ -1,6 +1,7 @@
 // Gives the fits large inputs of awkward shapes. Each takes a second or so if its work is in
 // proportion to its input, and minutes if it's quadratic.
 
+import random
 import rankings { BadContest, Contest, Mallows, PlackettLuce, Problem }
 import tasks
 
@@ -103,8 +104,27 @@ fn smooth_one_long_contest() {
   })
 }
 
+// If rounding builds up along these fields, the search can't tell that it has reached the top.
+fn smooth_long_contests_of_near_ties() {
+  var rng = random.new(1)
+  field = numbers_below(100_000)
+  shapes: List<(Text, F64, List<List<Int>>)> = [
+    ("the top of a long contest", 0.001, [numbers_below(100)]),
+    ("three long shuffles", 0.5, List.filled_by(3, _ => rng.sample(field, field.size))),
+  ]
+
+  for (shape, extra_wins, rankings) in shapes {
+    contests = rankings.map(ranking => Contest { field: copy field, ranking: copy ranking })
+    check_quickly(shape, () => {
+      model = PlackettLuce.fit_smoothed_to_contests(field + [-1], contests, extra_wins)
+      model.probability([-1]).is_near(1.0 / 100_001.0, 1e-12)
+    })
+  }
+}
+
 fn main() {
   smooth_one_long_contest()
+  smooth_long_contests_of_near_ties()
   narrow_a_large_catalog()
   warn_about_a_long_chain()
   smooth_rankings_that_agree()

@@ -46,20 +46,19 @@ data Pool { item: Size, wins: F64, share: F64, rest: F64, rival: Size }
 
 fn pools_of(logs: [F64], entrants: [Entrant]) -> List<Pool> {
   // The strength so far is kept as a multiple of the rival's, so it can't overflow or vanish.
-  var pools = List<Pool>(), rival = Size(0), multiple = 0.0
+  var pools = List<Pool>(), rival = Size(0), multiple = Sum {}
   pools.reserve(entrants.size)
   for entrant in reverse entrants {
     Entrant { item, wins, is_last } = entrant
-    if is_last { (rival, multiple) = (item, 0.0) }
+    if is_last { (rival, multiple) = (item, Sum {}) }
     lead = logs[item] - logs[rival]
-    (own, others) = if lead > 0.0 {
-      (1.0, multiple * (-lead).exp())
-    } else {
-      (lead.exp(), multiple)
-    }
+    if lead > 0.0 { multiple = Sum { rounded: multiple.value() * (-lead).exp() } }
+    own = if lead > 0.0 { 1.0 } else { lead.exp() }
+    others = multiple.value()
+    multiple.add(own)
 
-    multiple = own + others
-    pools.push(Pool { item, wins, share: own / multiple, rest: others / multiple, rival })
+    total = multiple.value()
+    pools.push(Pool { item, wins, share: own / total, rest: others / total, rival })
     if lead > 0.0 { rival = item }
   }
 
@@ -84,23 +83,29 @@ pub fn Derivatives.new(take logs: List<F64>, evidence: Evidence) -> Derivatives 
   var sums = List.filled(logs.size, Sum {}), stiffnesses = List.filled(pools.size, 0.0)
 
   // `owed` is how many of the places so far were expected to go to the entrants that are left.
-  var owed = 0.0, tension = 0.0
+  var owed = Sum {}, tension = 0.0
   for at, pool in pools {
     Pool { item, wins, share, rest, rival } = pool
-    places = owed + wins
-    owed = places * rest
+    owed.add(wins)
+    places = owed.value()
+
+    // Small shares are subtracted exactly, or the rounding of a whole long field would fall on its
+    // strongest item. Subtracting a large one would lose what's left.
+    if share < 0.5 { owed.add(-places * share) } else { owed = Sum { rounded: places * rest } }
+    owed.settle()
     if item == rival { continue }
 
     // The strongest of a pool has been handed the pulls of everyone above, and hands those on too.
     // An underdog's win is added apart from its chance, which may be too slight to show beside it.
-    (won, pull) = if logs[item] > logs[rival] { (0.0, owed) } else { (wins, -places * share) }
-    for term in [won, pull] {
+    is_strongest = logs[item] > logs[rival]
+    pull = if is_strongest { owed.rounded } else { -places * share }
+    for term in [if is_strongest { owed.error } else { wins }, pull] {
       sums[item].add(term)
       sums[rival].add(-term)
     }
 
     tension += pull.abs()
-    stiffnesses[at] = owed * share
+    stiffnesses[at] = owed.rounded * share
   }
 
   var hub_stiffnesses = List<F64>()
@@ -116,7 +121,7 @@ pub fn Derivatives.new(take logs: List<F64>, evidence: Evidence) -> Derivatives 
   // The larger the logs are, the more coarsely they're rounded.
   coarseness = 1e-13 + 1e-15 * (logs.map(log => log.abs()).max() else 0.0)
   Derivatives {
-    gradient: sums.map(sum => sum.rounded + sum.error),
+    gradient: sums.map(sum => sum.value()),
     logs,
     negligible_slope: tension * coarseness.powi(2),
     pools,
@@ -153,6 +158,11 @@ fn Sum.add(edit self, term: F64) {
   @error += (@rounded - (rounded - added)) + (term - added)
   @rounded = rounded
 }
+
+fn Sum.value(self) -> F64 { @rounded + @error }
+
+// Leaves only what a float can't hold in the error, so that a dwindling sum stays accurate.
+fn Sum.settle(edit self) { @add(replace(edit @error, 0.0)) }
 
 // The second derivatives, negated. There's a stiffness for each pool's spring.
 pub type Curvature { pools: [Pool], stiffnesses: List<F64>, to_hub: List<Spring> }

@@ -64,3 +64,10 @@ test "a long field of close strengths is solved in a few passes" {
 
   expect passes <= 20
 }
+
+test "the rounding of a long field doesn't fall on one item" {
+  size = 100_000
+  outcome = Outcome { ranking: [0], unlisted: List.filled_by(size - 1, at => Size(at + 1)) }
+  gradient = Derivatives.new(List.filled(size, 0.0), Evidence.new([outcome], 0.0)).gradient
+  expect gradient[1..].all(slope => (slope * F64(size)).is_near(-1.0, 1e-13))
+}
