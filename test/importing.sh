@@ -1,16 +1,35 @@
 #!/bin/sh
-# Adds the package to a new project, and builds and runs README.md's first example there. Code can
-# compile here and yet be refused as another project's package, so no other test can show this.
+# Adds the package to a new project that grants it nothing, and there builds and runs README.md's
+# examples and the programs in importing/. Code can compile here and yet be refused as another
+# project's package, so no other test can show this.
 set -eu
 
 package=$PWD
+readme=$package/README.md
 cases=$package/test/importing
 scratch=$(mktemp -d)
 trap 'rm -rf "$scratch"' EXIT
 
+fail() {
+  echo "$1"
+  exit 1
+}
+
 # Prints README.md's example with this number, counting from 1.
 readme_example() {
-  awk -v wanted="$1" '/^```/ { on = /^```stet/ && ++seen == wanted; next } on' "$package/README.md"
+  awk -v wanted="$1" '/^```/ { on = /^```stet/ && ++seen == wanted; next } on' "$readme"
+}
+
+# Prints the name of each call in README.md's tables.
+readme_calls() {
+  grep '^|' "$readme" | grep -oE '[`.][a-z_]+\(' | tr -d '`.(' | sort -u
+}
+
+put_in_main() {
+  echo 'import local/rankings { Contest, PlackettLuce }'
+  echo 'fn main() {'
+  sed 's/^./  &/'
+  echo '}'
 }
 
 round_to_six_places() {
@@ -34,6 +53,29 @@ check_program() {
 
 stet new "$scratch/user" tool empty > /dev/null
 cd "$scratch/user"
+grep -qF '`stet add PATH_TO_THIS_FOLDER local/rankings`' "$readme" ||
+  fail "README.md gives a different command for adding the package"
 stet add "$package" local/rankings
 
-readme_example 1 | check_program readme_1
+# The package's tests are copied along with it, but neither adding nor building compiles them.
+if grep -rn '^import /' deps; then fail "a package can't import a path that starts with /"; fi
+
+for number in $(seq "$(grep -c '^```stet' "$readme")"); do
+  readme_example "$number" > "$scratch/example"
+  if grep -q '^fn main' "$scratch/example"; then
+    check_program "readme_$number" < "$scratch/example"
+  else
+    put_in_main < "$scratch/example" | check_program "readme_$number"
+  fi
+done
+
+# These say `import rankings` so that they're checked and formatted with the rest of this project.
+for program in "$cases"/*.stet; do
+  sed 's|^import rankings|import local/rankings|' "$program" |
+    check_program "$(basename "$program" .stet)"
+done
+
+# A build only asks for the permissions that its calls need, so none of them may be left out.
+for call in $(readme_calls); do
+  grep -qF ".$call(" "$cases"/*.stet || fail "no program in test/importing/ calls $call"
+done

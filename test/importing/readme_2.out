@@ -1,0 +1,1 @@
+Di beats Ann with a chance of 0.772937
