@@ -2,7 +2,7 @@
 // short of everyone was beaten by an outsider (Ford's condition).
 
 import graph { Graph }
-import /contest { Contest, Outcome, is_valid, stands_for }
+import ../../contest { Contest, Outcome, is_valid, stands_for }
 
 // Flags the members of some unbeaten group short of everyone, if there is one. The outcomes are of
 // the numbers below `size`.

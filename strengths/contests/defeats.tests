@@ -1,7 +1,7 @@
 import random
-import /catalog { Catalog }
-import /contest { Contest, outcomes_of }
-import /tests/helpers { numbers_below, random_contests }
+import ../../catalog { Catalog }
+import ../../contest { Contest, outcomes_of }
+import ../../tests/helpers { numbers_below, random_contests }
 
 fn beat(contests: [Contest<Int>], winners: [Int], losers: [Int]) -> Bool {
   contests.any(contest => winners.any(winner => losers.any(loser => {

@@ -7,7 +7,7 @@
 // wins add a spring from each item to a *hub*, which stands for the total strength.
 
 import math
-import /contest { Outcome }
+import ../../contest { Outcome }
 import ../curvature { conjugate_gradients }
 import ./springs { Network, Spring }
 

@@ -1,8 +1,8 @@
 import math
 import random
-import /catalog { Catalog }
-import /contest { outcomes_of }
-import /tests/helpers { numbers_below, random_contests }
+import ../../catalog { Catalog }
+import ../../contest { outcomes_of }
+import ../../tests/helpers { numbers_below, random_contests }
 
 test "they agree with filling each place in turn" (seed: Int) {
   var rng = random.new(seed)

@@ -6,7 +6,7 @@
 // back.
 
 import math
-import /contest { Outcome }
+import ../../contest { Outcome }
 import ../total { Total }
 import ./defeats
 import ./derivatives { Derivatives }

@@ -4,8 +4,8 @@
 // graph of who met whom, so this follows that graph instead.
 
 import math
-import /contest { Outcome }
-import /problem { Problem }
+import ../../contest { Outcome }
+import ../../problem { Problem }
 import ../curvature { moved }
 import ../maximize { Step }
 import ./derivatives { Derivatives, Evidence }
