@@ -16,6 +16,9 @@ None.
 9. When every field has all the items, I get the answers that the rankings alone give, up to rounding
    in fitted numbers.
 10. The order in which I list a field never matters.
+11. A separate project can add the package as README.md says, and use every call that it lists,
+    without granting it any permission or editing it.
+12. README.md's examples work in such a project.
 
 ## Other rules that a user would notice
 - A short list without a field is top-only. Probabilities are floats from the model's formula, and

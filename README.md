@@ -159,6 +159,9 @@ or a call that never ends.
   to the input. The speed of a whole call is only tested.
 
 ## What's only tested
+- That a new project can add the package as shown above, grant it nothing, and build and run this
+  page's examples and every call in its tables. `stet test --scripts` tries that, but a plain
+  `stet test` doesn't.
 - The values of the probabilities, against sums over every order of a few items, and for Mallows
   against a plain product for up to 255. So is that `probability` keeps the order of
   `log_probability`.
