@@ -1,12 +1,12 @@
 #!/bin/sh
 # Adds the package to a new project that grants it nothing, and there builds and runs README.md's
-# examples and the programs in importing/. Code can compile here and yet be refused as another
+# examples and the programs in tests/importing/. Code can compile here and yet be refused as another
 # project's package, so no other test can show this.
 set -eu
 
 package=$PWD
 readme=$package/README.md
-cases=$package/test/importing
+cases=$package/tests/importing
 scratch=$(mktemp -d)
 trap 'rm -rf "$scratch"' EXIT
 
@@ -42,7 +42,7 @@ round_to_six_places() {
   }'
 }
 
-# Builds and runs the program on standard input, which has to print what's in importing/NAME.out.
+# Builds and runs the program on standard input, which has to print what's in $cases/$1.out.
 check_program() {
   echo "Trying $1"
   cat > src/main.stet
@@ -77,5 +77,5 @@ done
 
 # A build only asks for the permissions that its calls need, so none of them may be left out.
 for call in $(readme_calls); do
-  grep -qF ".$call(" "$cases"/*.stet || fail "no program in test/importing/ calls $call"
+  grep -qF ".$call(" "$cases"/*.stet || fail "no program in tests/importing/ calls $call"
 done
