@@ -1,7 +1,13 @@
 # Notes
 
 ## Open questions about the spec
-None.
+- **In what order do several items with a strength of 0 come?** The ticket doesn't say. They're
+  shuffled fairly, as equal strengths are, so no new result is always last, and a page has a chance
+  whichever way they were put at its bottom. With k of them, each full order has 1/k! of the chance of
+  the ranking above them. The other choice is to keep them in the order given.
+- **What if every strength is 0?** Such a model is accepted, since a field may have only new results,
+  and it's a fair shuffle. `strengths()` gives 0 for each, as the ticket says, so in this one case they
+  don't add up to 1 and aren't the chances of coming first.
 
 ## Rules that must always hold
 1. No ranking repeats an item, or has one that I didn't supply.
@@ -19,6 +25,10 @@ None.
 11. A separate project can add the package as README.md says, and use every call that it lists,
     without granting it any permission or editing it.
 12. README.md's examples work in such a project.
+13. An item with a strength of 0 is never drawn above one whose strength is more than 0, however small.
+    A full or top-only ranking that puts it there has a probability of 0.
+14. A model with no strength of 0 gives the draws and probabilities that it did before 0 was allowed.
+15. A fitted log strength is always finite.
 
 ## Other rules that a user would notice
 - A short list without a field is top-only. Probabilities are floats from the model's formula, and
@@ -33,14 +43,16 @@ None.
   comes first, with ties in that order. A number of 0 counts as about 2e-308, so of two items that
   both get 0, the stronger comes first.
 - Asking for more places than there are items gives all of them.
-- A strength of 0 is refused. Leave the item out instead.
+- A strength of 0 or -0, or a log strength of minus infinity, is accepted. Its item takes a random
+  number in its turn. Among themselves, such items are drawn as if each had a strength of 1.
 - Fitting ignores empty rankings, and fails if there are no others.
 - Rankings that stray further from the reference than chance would are fitted with a noise of 1.
 - A fitted reference ends with the items that no ranking lists, in the order that they were given.
   If several references fit equally well, the same input always gives the same one.
 - If several groups are unbeaten, the warning's winners are the smallest.
 - The fewer the `extra_wins`, the longer an unbeaten item's lead, without limit. If `strengths()` then
-  rounds the weakest to 0, `log_strengths()` still has them.
+  rounds the weakest to 0, `log_strengths()` still has them. A model that's rebuilt from the rounded
+  strengths takes them as really 0.
 - A narrowed model is one built from just the field's items, in the original model's order, with the
   same noise or strengths. Its cost depends only on the field's size.
 - If the items fall into parts where nobody beat anybody in another part, fitting strengths to
