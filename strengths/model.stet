@@ -127,6 +127,10 @@ pub fn PlackettLuce.strengths(self) -> List<(Item, F64)> {
   @log_strengths().map(((item, log)) => (item, total.log_share(log).exp()))
 }
 
+spec fn PlackettLuce.has_finite_logs(self) -> Bool {
+  every log in @logs { log.is_finite() }
+}
+
 // What `PlackettLuce.fit` found.
 pub type StrengthFit<Item: Key + Copy + Owned> =
   | finite(PlackettLuce<Item>)
@@ -153,7 +157,9 @@ Unbeaten<Item: Key + Copy + Owned + Shown> is Shown {
 // The rankings may be full or top-only. After a warning, `fit_smoothed` can still give a model.
 pub fn PlackettLuce.fit(items: [Item], rankings: [List<Item>]) -> StrengthFit<Item> fails Problem {
   claim if succeeds { can_fit(items, rankings) }
-  claim if succeeds and result is :finite(model) { model.items() == items }
+  claim if succeeds and result is :finite(model) {
+    model.items() == items and model.has_finite_logs()
+  }
 
   // An item that leads every ranking is always named.
   claim if succeeds and items.size > 1 {
@@ -243,7 +249,9 @@ NeverCompared<Item: Key + Copy + Owned + Shown> is Shown {
 pub fn PlackettLuce.fit_to_contests(items: [Item], contests: [Contest<Item>]) -> ContestFit<Item>
     fails Problem | BadContest {
   claim if succeeds { can_fit_contests(items, contests) }
-  claim if succeeds and result is :finite(model) { model.items() == items }
+  claim if succeeds and result is :finite(model) {
+    model.items() == items and model.has_finite_logs()
+  }
 
   // It warns exactly if some group short of everyone never lost to an outsider.
   claim if can_fit_contests(items, contests) {
@@ -314,6 +322,7 @@ pub fn PlackettLuce.fit_smoothed(
   extra_wins: F64,
 ) -> PlackettLuce<Item> fails Problem {
   claim if succeeds { can_fit(items, rankings) and result.items() == items }
+  claim if succeeds { result.has_finite_logs() }
 
   check_extra_wins(extra_wins)
   observed = Catalog.new(items).observations(rankings)
@@ -329,7 +338,7 @@ pub fn PlackettLuce.fit_smoothed_to_contests(
   extra_wins: F64,
 ) -> PlackettLuce<Item> fails Problem | BadContest {
   claim if succeeds {
-    can_fit_contests(items, contests) and result.items() == items
+    can_fit_contests(items, contests) and result.items() == items and result.has_finite_logs()
   }
 
   check_extra_wins(extra_wins)
@@ -348,10 +357,11 @@ fn check_extra_wins(extra_wins: F64) fails Problem {
 }
 
 fn from_fitted<Item: Key + Copy + Owned>(items: [Item], logs: [F64]) -> PlackettLuce<Item> {
-  claim result.items() == items
+  claim result.items() == items and result.has_finite_logs()
 
+  if not logs.all(log => log.is_finite()) { panic("fitted log strengths are finite") }
   pairs = List.filled_by(items.size, at => (items[at], logs[at]))
   PlackettLuce<Item>.from_log_strengths(pairs) catch _ {
-    panic("the items were checked, and fitted log strengths are finite")
+    panic("the items and their log strengths were checked")
   }
 }

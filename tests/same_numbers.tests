@@ -76,3 +76,19 @@ test "a seed gives the rankings that it always has" {
   expect strong.draw_top(3, () => rng.float()) == [5, 3, 0]
   expect strong.draw(() => rng.float()) == [0, 1, 7, 6, 4, 2, 3, 5]
 }
+
+// These were recorded before a strength could be 0. Most have a strength that rounds to 0.
+test "tiny strengths give the draws and probabilities that they always have" {
+  most = F64.max_value()
+  (logs, drawn, log_of_drawn, log_of_upset) = each(
+    ([1.0, -0.5, 0.0, 0.3], [1, 2, 3, 0], -4.962172701004732, -3.7781714894344978),
+    ([-1e30, 700.0, -1e30, 701.0], [1, 3, 2, 0], -2.006408868078168, -1e30),
+    ([-745.0, -800.0, 0.0, -744.0], [2, 1, 3, 0], -56.62652337503644, -56.31326168751822),
+    ([-most, -1e308, -most, most], [3, 1, 2, 0], -0.6931471805599453, -F64.infinity()),
+  )
+
+  model = PlackettLuce.from_log_strengths(numbers_below(4).map(item => (item, logs[item])))
+  expect draw_from(model, 4, [0.9, 0.0, 0.1, 0.5]) == drawn
+  expect model.log_probability(drawn) == log_of_drawn
+  expect model.log_probability([2, 1]) == log_of_upset
+}
