@@ -17,7 +17,8 @@ Problem is Shown {
       :repeated_item(index) => "the item at index {index} is a repeat"
       :unknown_item(index) => "the item at index {index} isn't one of the model's"
       :bad_noise(noise) => "the noise must be from 0 to 1, but it's {noise}"
-      :bad_strength(index) => "the strength at index {index} must be finite and more than 0"
+      :bad_strength(index) => "the strength at index {index} must be finite and at least 0"
+        + " (a log strength must be finite or minus infinity)"
       :bad_random_number(number) =>
         "a random number must be at least 0 and less than 1, but one was {number}"
       :unreachable_swaps(wanted, most) =>

@@ -6,32 +6,38 @@ import ./contests/defeats
 import ./contests/search
 import ./likelihood { Observation }
 import ./maximize
-import ./race
+import ./race { log_of_zero }
 import ./smoothing
 import ./total { Total }
 import ./unbeaten
 
 // Rankings from a strength for each item. Each place goes to one of the items that are left, with a
-// chance in proportion to its strength. Only the ratios of the strengths matter.
+// chance in proportion to its strength. Only the ratios of the strengths matter. Items with a
+// strength of 0 come below all the others, and every order of them is equally likely.
 pub type PlackettLuce<Item: Key + Copy + Owned> { catalog: Catalog<Item>, logs: List<F64> }
   where logs.size == catalog.items.size
-  claim every log in @logs { log.is_finite() }
+  claim every log in @logs { log.is_finite() or log == -F64.infinity() }
 
-// Each strength is finite and more than 0.
+// Each strength is finite and at least 0.
 pub fn PlackettLuce.new(strengths: [(Item, F64)]) -> PlackettLuce<Item> fails Problem {
   claim if succeeds { result.items() == strengths.map(((item, _)) => item) }
 
   PlackettLuce<Item>.from_log_strengths(strengths.map(((item, strength)) => (item, strength.ln())))
 }
 
-// Takes the natural logarithms of the strengths, which may be any finite numbers. This suits the
-// scores from a classifier, and strengths that are too far apart for floats.
+// Takes the natural logarithms of the strengths, which may be any finite numbers, or minus infinity
+// for a strength of 0. This suits the scores from a classifier, and strengths that are too far
+// apart for floats.
 pub fn PlackettLuce.from_log_strengths(logs: [(Item, F64)]) -> PlackettLuce<Item> fails Problem {
-  claim succeeds
-    == (logs.all(((_, log)) => log.is_finite()) and logs.all_distinct(((item, _)) => item))
+  spec are_in_range = logs.all(((_, log)) => log.is_finite() or log == -F64.infinity())
+
+  claim succeeds == (are_in_range and logs.all_distinct(((item, _)) => item))
   claim if succeeds { result.items() == logs.map(((item, _)) => item) }
 
-  if logs.find_where(((_, log)) => not log.is_finite()) is some(index) { fail :bad_strength(index) }
+  if logs.find_where(((_, log)) => not (log.is_finite() or log == log_of_zero)) is some(index) {
+    fail :bad_strength(index)
+  }
+
   PlackettLuce {
     catalog: Catalog.new(logs.map(((item, _)) => item)),
     logs: logs.map(((_, log)) => log),
@@ -44,7 +50,7 @@ pub fn PlackettLuce.items(self) -> [Item] { @catalog.items }
 // Returns each item with its log strength, as `from_log_strengths` takes them.
 pub fn PlackettLuce.log_strengths(self) -> List<(Item, F64)> {
   claim result.map(((item, _)) => item) == @items()
-  claim result.all(((_, log)) => log.is_finite())
+  claim result.all(((_, log)) => log.is_finite() or log == -F64.infinity())
 
   List.filled_by(@logs.size, position => (@items()[position], @logs[position]))
 }
@@ -106,25 +112,39 @@ pub fn PlackettLuce.log_probability(self, ranking: [Item]) -> F64 fails Problem 
 
   // Working up from the bottom only adds strengths. Taking each winner's off the total would lose
   // the weak items to rounding.
-  var rivals = Total {}, log_probability = 0.0
+  var rivals = Total {}, zeros = 0, log_probability = 0.0
   for position, log in @logs {
-    if not is_listed[position] { rivals.add(log) }
+    if is_listed[position] { continue }
+    if log == log_of_zero { zeros += 1 } else { rivals.add(log) }
   }
 
   for position in reverse positions {
-    rivals.add(@logs[position])
-    log_probability += rivals.log_share(@logs[position])
+    log = @logs[position]
+    if log == log_of_zero {
+      // It can only win a place from others whose strength is 0, and they have equal chances.
+      if not rivals.is_empty() { return log_of_zero }
+      zeros += 1
+      log_probability -= F64(zeros).ln()
+    } else {
+      rivals.add(log)
+      log_probability += rivals.log_share(log)
+    }
   }
 
   log_probability
 }
 
 // Returns each item with its strength, scaled so that they add up to 1. That's its chance of coming
-// first, which rounds to 0 if it's too small for a float.
+// first, which rounds to 0 if it's too small for a float. But if every strength is 0, they stay 0.
 pub fn PlackettLuce.strengths(self) -> List<(Item, F64)> {
   var total = Total {}
-  for log in @logs { total.add(log) }
-  @log_strengths().map(((item, log)) => (item, total.log_share(log).exp()))
+  for log in @logs {
+    if log != log_of_zero { total.add(log) }
+  }
+
+  @log_strengths().map(((item, log)) => {
+    (item, if log == log_of_zero { 0.0 } else { total.log_share(log).exp() })
+  })
 }
 
 spec fn PlackettLuce.has_finite_logs(self) -> Bool {

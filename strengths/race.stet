@@ -1,8 +1,13 @@
 // Draws a ranking by running a race. Each item finishes after an exponentially distributed time,
 // whose rate is its strength. The order of finishing is then just as if each place went to one of
 // the remaining items, with a chance in proportion to its strength.
+//
+// Items with a strength of 0 would never finish, so they race as equals for the places that are
+// left.
 
 import ../uniform { Uniform }
+
+pub const log_of_zero = -F64.infinity()
 
 // The logarithm of the time is `rounded + remainder`. Without the remainder, items with the same
 // huge log strength would all tie.
@@ -14,7 +19,23 @@ pub fn first_to_finish(log_strengths: [F64], numbers: [Uniform], count: Size) ->
   claim result.size == min(count, numbers.size) and result.all_distinct(position => position)
   claim every position in result { position < numbers.size }
 
-  finishes = List.filled_by(numbers.size, at => finish(at, log_strengths[at], numbers[at]))
+  var positives = List<Finish>(), zeros = List<Finish>()
+  positives.reserve(numbers.size)
+  for at, log in log_strengths {
+    if log == log_of_zero {
+      zeros.push(finish(at, 0.0, numbers[at]))
+    } else {
+      positives.push(finish(at, log, numbers[at]))
+    }
+  }
+
+  leaders = earliest(positives, count)
+  stragglers = earliest(zeros, count - leaders.size)
+  leaders + stragglers
+}
+
+// Returns the positions of the first `count` of these.
+fn earliest(take finishes: List<Finish>, count: Size) -> List<Size> {
   spec everyone = finishes
 
   var waiting = Heap.of(finishes, is_earlier), leaders = List<Finish>()
@@ -24,7 +45,7 @@ pub fn first_to_finish(log_strengths: [F64], numbers: [Uniform], count: Size) ->
     leaders.push(next)
   }
 
-  proof reordering_keeps_items(leaders + waiting.items(), everyone, numbers.size)
+  proof reordering_keeps_items(leaders + waiting.items(), everyone)
   leaders.map(each => each.position)
 }
 
@@ -42,11 +63,11 @@ fn is_earlier(a: Finish, b: Finish) -> Bool {
   (a.rounded, a.remainder, a.position) < (b.rounded, b.remainder, b.position)
 }
 
-spec fn are_different_items(finishes: [Finish], size: Int) -> Bool {
-  finishes.all_distinct(each => each.position) and every each in finishes { each.position < size }
+spec fn are_different_items(finishes: [Finish]) -> Bool {
+  finishes.all_distinct(each => each.position)
 }
 
-proof fn reordering_keeps_items(after: [Finish], before: [Finish], size: Int) {
-  require is_permutation(after, before), are_different_items(before, size)
-  claim after.size == before.size and are_different_items(after, size)
+proof fn reordering_keeps_items(after: [Finish], before: [Finish]) {
+  require is_permutation(after, before), are_different_items(before)
+  claim after.size == before.size and are_different_items(after)
 }

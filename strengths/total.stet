@@ -1,6 +1,8 @@
 // A sum of strengths that are given by their logarithms. It's kept as a multiple of the largest, so
-// that it can't overflow or vanish.
+// that it can't overflow or vanish. Each strength has to be more than 0.
 pub data Total { log_largest: F64 = -F64.infinity(), multiple: F64 = 0.0 }
+
+pub fn Total.is_empty(self) -> Bool { @log_largest == -F64.infinity() }
 
 pub fn Total.add(edit self, log_strength: F64) {
   if log_strength <= @log_largest {

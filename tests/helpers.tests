@@ -6,6 +6,22 @@ pub const almost_one = 0.9999999999999999
 
 pub fn numbers_below(size: Size) -> List<Int> { List.filled_by(size, number => number) }
 
+pub fn numbered(values: [F64]) -> List<(Int, F64)> {
+  List.filled_by(values.size, at => (at, values[at]))
+}
+
+// Supplies these numbers in turn, and expects the draw to use them all.
+pub fn draw_from(model: PlackettLuce<Int>, count: Size, numbers: [F64]) -> List<Int> {
+  var used = 0
+  ranking = model.draw_top(count, () => {
+    used += 1
+    numbers[used - 1]
+  })
+
+  expect used == numbers.size
+  ranking
+}
+
 // Every ranking of `count` of the numbers below `size`.
 pub fn all_rankings(size: Size, count: Size) -> List<List<Int>> {
   if count == 0 { return [[]] }

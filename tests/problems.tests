@@ -12,8 +12,9 @@ test "a bad model is refused with what was wrong" {
   expect refusal(() => { _ = Mallows.new([4, 5, 4], 0.5) }) == "the item at index 2 is a repeat"
   expect refusal(() => { _ = Mallows.new([4, 5], 1.5) })
     == "the noise must be from 0 to 1, but it's 1.5"
-  expect refusal(() => { _ = PlackettLuce.new([(4, 1.0), (5, 0.0)]) })
-    == "the strength at index 1 must be finite and more than 0"
+  expect refusal(() => { _ = PlackettLuce.new([(4, 1.0), (5, -1.0)]) })
+    == "the strength at index 1 must be finite and at least 0"
+      + " (a log strength must be finite or minus infinity)"
 }
 
 test "a bad random number is named, even after good ones" {

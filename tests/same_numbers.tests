@@ -4,19 +4,7 @@
 import math
 import random
 import rankings { Mallows, PlackettLuce }
-import ./helpers { numbers_below }
-
-// Supplies these numbers in turn, and expects the draw to use them all.
-fn draw_from(model: PlackettLuce<Int>, count: Size, numbers: [F64]) -> List<Int> {
-  var used = 0
-  ranking = model.draw_top(count, () => {
-    used += 1
-    numbers[used - 1]
-  })
-
-  expect used == numbers.size
-  ranking
-}
+import ./helpers { draw_from, numbers_below }
 
 test "with equal strengths, the item with the smaller number is ranked higher" {
   model = PlackettLuce.new([(0, 3.0), (1, 3.0), (2, 3.0), (3, 3.0)])

@@ -1,11 +1,7 @@
 import math
 import random
 import rankings { PlackettLuce }
-import ./helpers { all_rankings, almost_one, expect_frequencies, numbers_below }
-
-fn numbered(values: [F64]) -> List<(Int, F64)> {
-  List.filled_by(values.size, at => (at, values[at]))
-}
+import ./helpers { all_rankings, almost_one, expect_frequencies, numbered, numbers_below }
 
 test "each place goes to an item by its share of the strength that's left" {
   strengths = [5.0, 0.25, 1e-30, 2.0, 1e20]
@@ -64,7 +60,7 @@ test "strengths are reported as shares, even if their sum would overflow" {
 }
 
 test "bad input is refused" {
-  bad = each(0.0, -1.0, F64.infinity(), F64.nan())
+  bad = each(-5e-324, -1.0, -F64.infinity(), F64.infinity(), F64.nan())
   expect PlackettLuce.new([(1, 1.0), (2, bad)]) fails :bad_strength(1)
   expect PlackettLuce.new([(1, 1.0), (1, 2.0)]) fails :repeated_item(1)
 
