@@ -33,6 +33,7 @@ pub fn PlackettLuce.from_log_strengths(logs: [(Item, F64)]) -> PlackettLuce<Item
 
   claim succeeds == (are_in_range and logs.all_distinct(((item, _)) => item))
   claim if succeeds { result.items() == logs.map(((item, _)) => item) }
+  claim if succeeds { identical(result.logs, logs.map(((_, log)) => log)) }
 
   if logs.find_where(((_, log)) => not (log.is_finite() or log == log_of_zero)) is some(index) {
     fail :bad_strength(index)
@@ -81,6 +82,8 @@ pub fn PlackettLuce.draw(self, random: fn() -> F64) -> List<Item> fails Problem 
     every item in result { @items().has(item) }
   }
 
+  claim if succeeds { @has_zeros_last(result) }
+
   @draw_top(@items().size, random)
 }
 
@@ -93,7 +96,22 @@ pub fn PlackettLuce.draw_top(self, count: Size, random: fn() -> F64) -> List<Ite
     every item in result { @items().has(item) }
   }
 
+  claim if succeeds { @has_zeros_last(result) }
+
   @catalog.items_at(race.first_to_finish(@logs, uniform.collect(@logs.size, random), count))
+}
+
+// Whether each listed item with a strength of 0 comes after all of those that have more.
+spec fn PlackettLuce.has_zeros_last(self, ranking: [Item]) -> Bool {
+  every place, item in ranking {
+    if @is_zero(item) {
+      every other in @items() { @is_zero(other) or ranking[..place].has(other) }
+    }
+  }
+}
+
+spec fn PlackettLuce.is_zero(self, item: Item) -> Bool {
+  any position, log in @logs { @items()[position] == item and log == -F64.infinity() }
 }
 
 // Returns the probability that a draw begins with this ranking. For a long one that's often too
@@ -105,20 +123,36 @@ pub fn PlackettLuce.probability(self, ranking: [Item]) -> F64 fails Problem {
 // Returns the probability's natural logarithm.
 pub fn PlackettLuce.log_probability(self, ranking: [Item]) -> F64 fails Problem {
   claim succeeds == (ranking.all_distinct(item => item) and ranking.all(item => @items().has(item)))
+  claim if succeeds and not @has_zeros_last(ranking) { result == -F64.infinity() }
 
   positions = @catalog.positions_of(ranking)
   var is_listed = List.filled(@logs.size, false)
-  for position in positions { is_listed[position] = true }
+  for place, position in positions {
+    invariant every at, flag in is_listed { not flag or positions[..place].has(at) }
+
+    is_listed[position] = true
+  }
 
   // Working up from the bottom only adds strengths. Taking each winner's off the total would lose
   // the weak items to rounding.
   var rivals = Total {}, zeros = 0, log_probability = 0.0
   for position, log in @logs {
+    invariant if rivals.is_empty() {
+      every at in 0..position { is_listed[at] or @logs[at] == log_of_zero }
+    }
+
     if is_listed[position] { continue }
     if log == log_of_zero { zeros += 1 } else { rivals.add(log) }
   }
 
-  for position in reverse positions {
+  for place, position in reverse positions {
+    invariant if rivals.is_empty() { race.leaves_only_zeros(@logs, positions[..place]) }
+    invariant every later in place..positions.size {
+      if @logs[positions[later]] == log_of_zero {
+        race.leaves_only_zeros(@logs, positions[..later])
+      }
+    }
+
     log = @logs[position]
     if log == log_of_zero {
       // It can only win a place from others whose strength is 0, and they have equal chances.

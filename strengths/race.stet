@@ -18,10 +18,25 @@ pub fn first_to_finish(log_strengths: [F64], numbers: [Uniform], count: Size) ->
   proved require numbers.size == log_strengths.size
   claim result.size == min(count, numbers.size) and result.all_distinct(position => position)
   claim every position in result { position < numbers.size }
+  claim has_zeros_last(log_strengths, result)
 
   var positives = List<Finish>(), zeros = List<Finish>()
   positives.reserve(numbers.size)
   for at, log in log_strengths {
+    invariant are_different_items(positives) and are_different_items(zeros)
+    invariant positives.size + zeros.size == at
+    invariant every each in positives {
+      each.position < at and log_strengths[each.position] != log_of_zero
+    }
+
+    invariant every each in zeros {
+      each.position < at and log_strengths[each.position] == log_of_zero
+    }
+
+    invariant every position in 0..at {
+      log_strengths[position] == log_of_zero or has_item(positives, position)
+    }
+
     if log == log_of_zero {
       zeros.push(finish(at, 0.0, numbers[at]))
     } else {
@@ -36,6 +51,13 @@ pub fn first_to_finish(log_strengths: [F64], numbers: [Uniform], count: Size) ->
 
 // Returns the positions of the first `count` of these.
 fn earliest(take finishes: List<Finish>, count: Size) -> List<Size> {
+  proved require are_different_items(finishes)
+  claim result.size == min(count, old finishes.size) and result.all_distinct(position => position)
+  claim every position in result { has_item(old finishes, position) }
+  claim if count >= old finishes.size {
+    every each in old finishes { result.has(each.position) }
+  }
+
   spec everyone = finishes
 
   var waiting = Heap.of(finishes, is_earlier), leaders = List<Finish>()
@@ -63,6 +85,23 @@ fn is_earlier(a: Finish, b: Finish) -> Bool {
   (a.rounded, a.remainder, a.position) < (b.rounded, b.remainder, b.position)
 }
 
+// Whether each listed item with a strength of 0 comes after all of those that have more.
+pub spec fn has_zeros_last(log_strengths: [F64], ranking: [Size]) -> Bool {
+  every place, position in ranking {
+    if log_strengths.get(position) == -F64.infinity() {
+      leaves_only_zeros(log_strengths, ranking[..place])
+    }
+  }
+}
+
+pub spec fn leaves_only_zeros(log_strengths: [F64], ranking: [Size]) -> Bool {
+  every position, log in log_strengths { log == -F64.infinity() or ranking.has(position) }
+}
+
+spec fn has_item(finishes: [Finish], position: Int) -> Bool {
+  any each in finishes { each.position == position }
+}
+
 spec fn are_different_items(finishes: [Finish]) -> Bool {
   finishes.all_distinct(each => each.position)
 }
@@ -70,4 +109,6 @@ spec fn are_different_items(finishes: [Finish]) -> Bool {
 proof fn reordering_keeps_items(after: [Finish], before: [Finish]) {
   require is_permutation(after, before), are_different_items(before)
   claim after.size == before.size and are_different_items(after)
+  claim every each in after { has_item(before, each.position) }
+  claim every each in before { has_item(after, each.position) }
 }
