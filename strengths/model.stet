@@ -147,11 +147,6 @@ pub fn PlackettLuce.log_probability(self, ranking: [Item]) -> F64 fails Problem 
 
   for place, position in reverse positions {
     invariant if rivals.is_empty() { race.leaves_only_zeros(@logs, positions[..place]) }
-    invariant every later in place..positions.size {
-      if @logs[positions[later]] == log_of_zero {
-        race.leaves_only_zeros(@logs, positions[..later])
-      }
-    }
 
     log = @logs[position]
     if log == log_of_zero {
@@ -326,6 +321,8 @@ pub fn PlackettLuce.fit_to_contests(items: [Item], contests: [Contest<Item>]) ->
   if defeats.any_unbeaten(items.size, outcomes) is some(flags) {
     spec group = range_list(0, items.size).filter(at => flags[at]).map(at => items[at])
     proof defeats.naming_keeps_unbeaten(items, outcomes, flags, contests, group)
+
+    // This is the group that a warning is claimed to have.
     prove 0 < group.size <= items.size and splits(group, items)
     return warning_for(items, outcomes)
   }

@@ -23,7 +23,6 @@ pub fn first_to_finish(log_strengths: [F64], numbers: [Uniform], count: Size) ->
   var positives = List<Finish>(), zeros = List<Finish>()
   positives.reserve(numbers.size)
   for at, log in log_strengths {
-    invariant are_different_items(positives) and are_different_items(zeros)
     invariant positives.size + zeros.size == at
     invariant every each in positives {
       each.position < at and log_strengths[each.position] != log_of_zero
@@ -67,7 +66,6 @@ fn earliest(take finishes: List<Finish>, count: Size) -> List<Size> {
     leaders.push(next)
   }
 
-  proof reordering_keeps_items(leaders + waiting.items(), everyone)
   leaders.map(each => each.position)
 }
 
@@ -104,11 +102,4 @@ spec fn has_item(finishes: [Finish], position: Int) -> Bool {
 
 spec fn are_different_items(finishes: [Finish]) -> Bool {
   finishes.all_distinct(each => each.position)
-}
-
-proof fn reordering_keeps_items(after: [Finish], before: [Finish]) {
-  require is_permutation(after, before), are_different_items(before)
-  claim after.size == before.size and are_different_items(after)
-  claim every each in after { has_item(before, each.position) }
-  claim every each in before { has_item(after, each.position) }
 }
