@@ -23,6 +23,20 @@ fn draw_long_rankings(edit rng: random.Rng) {
   check(strong.log_probability(drawn).is_finite(), "a draw from strengths has a log probability")
 }
 
+fn draw_with_strengths_of_zero(edit rng: random.Rng) {
+  items = numbers_below(1_000_000)
+  model = PlackettLuce.new(items.map(item => (item, F64(item % 2))))
+  drawn = model.draw(() => rng.float())
+  check(drawn.sorted() == items, "a draw with strengths of 0 has each item once")
+  check(drawn[500_000..].all(item => item % 2 == 0), "the strengths of 0 come last")
+  check(model.log_probability(drawn).is_finite(), "that draw has a log probability")
+  check(model.log_probability(drawn[1..]) == -F64.infinity(), "a 0 can't beat an unlisted item")
+
+  zeros = model.narrowed(drawn[500_000..])
+  check(zeros.strengths().all(((_, strength)) => strength == 0.0), "each 0 reads back")
+  check(zeros.probability([0]).is_near(2e-6, 1e-15), "the strengths of 0 have equal chances")
+}
+
 fn fit_rankings_that_agree(edit rng: random.Rng) {
   items = numbers_below(500)
   truth = Mallows.new(items, 0.05)
@@ -49,6 +63,7 @@ fn fit_short_lists_from_a_large_catalog(edit rng: random.Rng) {
 fn main() {
   var rng = random.new(1)
   draw_long_rankings(edit rng)
+  draw_with_strengths_of_zero(edit rng)
   fit_rankings_that_agree(edit rng)
   fit_short_lists_from_a_large_catalog(edit rng)
 }
