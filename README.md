@@ -6,7 +6,8 @@ rankings that you've observed, even if only some of the items took part in each.
 - **`Mallows`** takes a reference order and a noise from 0 to 1. Each swapped pair multiplies a
   ranking's probability by the noise, so 0 gives the reference and 1 gives a fair shuffle.
 - **`PlackettLuce`** takes a strength for each item. Each place goes to one of the items that are
-  left, with a chance in proportion to its strength.
+  left, with a chance in proportion to its strength. Items with [a strength of 0](#a-strength-of-0)
+  come last.
 
 Add it to your project with `stet add PATH_TO_THIS_FOLDER local/rankings`, and then:
 
@@ -60,8 +61,8 @@ that `count` is a `Size`, so passing a negative one panics.
 
 | `PlackettLuce` | |
 |-|-|
-| `new(pairs)`, `from_log_strengths(pairs)` | A model from `(item, strength)` pairs, or their logarithms. |
-| `items()`, `strengths()`, `log_strengths()` | What it holds. `strengths()` are scaled to add up to 1. |
+| `new(pairs)`, `from_log_strengths(pairs)` | A model from `(item, strength)` pairs, or their logarithms. A strength is finite and at least 0, and a logarithm is finite or minus infinity. |
+| `items()`, `strengths()`, `log_strengths()` | What it holds. `strengths()` are scaled to add up to 1, unless they're all 0. |
 | `fit(items, rankings)` | `:finite(model)`, or `:no_finite_estimate(warning)` if some item or group never lost to the rest. An item that's never listed causes that too. |
 | `fit_smoothed(items, rankings, extra_wins)` | Always gives finite strengths, by crediting each item with some extra wins, such as 0.5. |
 
@@ -70,6 +71,18 @@ a few seconds with either model, or up to about 15 with `Mallows.fit` if they're
 `Mallows.fit` compares every pair of listed items, and does so more often the more the rankings
 disagree. With a handful of rankings of 10,000 items, it takes about 3 seconds if they mostly agree,
 and up to a minute if they're random. 50,000 items take a minute or two even if they mostly agree.
+
+## A strength of 0
+An item may have a strength of 0, as a result with no clicks does. A log strength of minus infinity
+means the same. The item keeps its position in `items()`, may be in a field, and takes its random
+number like any other.
+
+- It's drawn below every item whose strength is more than 0, however small. A full or top-only
+  ranking that puts it above one has a probability of 0, and a log probability of minus infinity.
+- Several such items are shuffled fairly, with the smaller random number first. So with the strengths
+  oak 3, ash 0, birch 1 and elm 0, the ranking oak, birch, ash, elm has a probability of 0.75 × 1/2.
+- If every strength is 0, a draw is a fair shuffle, and `strengths()` gives 0 for each.
+- A fit never gives a log strength of minus infinity. An item that always loses causes a warning.
 
 ## Contests
 A **field** is the items that took part, in any order. A `Contest` is a field with a full or top-only
@@ -119,6 +132,9 @@ or a call that never ends.
   can't panic, though the depth of a Mallows draw's recursion, which is logarithmic, isn't covered.
 - It has the right length, never repeats an item, and has only the model's items.
 - With zero noise, a draw is the reference order, and a top-only draw is the start of it.
+- A full or top-only draw only reaches an item with a log strength of minus infinity once it has
+  listed all those with a finite one. That `new` gives minus infinity to a strength of 0, and to no
+  other, is only tested.
 
 **Narrowing**
 - `narrowed` accepts every field of distinct, known items, and nothing else. Its model has just the
@@ -130,6 +146,8 @@ or a call that never ends.
 - Under a Mallows model, `log_probability` is at most 0 and never NaN. Of two rankings of the same
   length, the one with more swapped pairs has a lower or equal one, even after rounding. Both rest
   on ranges of logarithms, which are checked at run time as the model is built.
+- A ranking that lists an item with a log strength of minus infinity before it has listed all those
+  with a finite one has a `log_probability` of minus infinity.
 - `Mallows.new`, `from_log_strengths`, `swapped_pairs` and both `log_probability` calls accept all
   valid input, and nothing else.
 
@@ -167,6 +185,8 @@ or a call that never ends.
   `log_probability`.
 - That draws come as often as their probabilities say, and that a top-only draw begins the full one.
 - Which ranking a list of numbers gives, against plain versions and one seed's recorded results.
+- That strengths of 0 are shuffled fairly, read back as 0, and don't change the other items' order or
+  chances, and that a few models without one give their recorded draws and probabilities.
 - That tuning reaches its target, and which input `with_expected_swaps` and `PlackettLuce.new` accept.
 - That a `:likeliest` reference is the best, against a plain exact search, on a hard case of each
   size from 5 to 16, on generated ones of 5 and 9 items, and on a long order made of small tangles.
@@ -184,8 +204,8 @@ or a call that never ends.
 
 ## What's checked at run time
 - That each random number is in range, on every draw.
-- That each log strength is finite, whenever a `PlackettLuce` is built or fitted. It's proved that no
-  model gets around that check.
+- That each log strength is finite or minus infinity whenever a `PlackettLuce` is built, and finite
+  whenever one is fitted. It's proved that no model gets around those checks.
 - That a Mallows model's noise has a logarithm of at most 0, and its totals have finite ones of at
   least 0, as it's built. The prover can't follow `ln` or `exp`.
 - Most indexes and sums in the fitting code.
