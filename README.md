@@ -82,7 +82,8 @@ number like any other.
 - Several such items are shuffled fairly, with the smaller random number first. So with the strengths
   oak 3, ash 0, birch 1 and elm 0, the ranking oak, birch, ash, elm has a probability of 0.75 × 1/2.
 - If every strength is 0, a draw is a fair shuffle, and `strengths()` gives 0 for each.
-- A fit never gives a log strength of minus infinity. An item that always loses causes a warning.
+- A fit never gives a log strength of minus infinity. If an item always loses, `fit` warns, and
+  `fit_smoothed` gives it a finite one.
 
 ## Contests
 A **field** is the items that took part, in any order. A `Contest` is a field with a full or top-only
