@@ -124,18 +124,18 @@ When some field lacks an item, there are three limits:
   ladder. Strengths suit such results better.
 
 ## What's proved
-The proofs are checked for items that are Ints. Except where it says so, they don't rule out a panic
-or a call that never ends.
+Each proof is checked for items that are Ints or for Texts, and not for every type. Except where it
+says so, the proofs don't rule out a panic or a call that never ends.
 
 **Draws**
 - A draw from either model succeeds exactly when its random numbers are all in range. It takes one
   for each place (`Mallows`) or each item (`PlackettLuce`), reads no other randomness, and ends. It
-  can't panic, though the depth of a Mallows draw's recursion, which is logarithmic, isn't covered.
+  can't panic, unless a Mallows draw's shallow recursion runs out of stack.
 - It has the right length, never repeats an item, and has only the model's items.
 - With zero noise, a draw is the reference order, and a top-only draw is the start of it.
-- A full or top-only draw only reaches an item with a log strength of minus infinity once it has
-  listed all those with a finite one. That `new` gives minus infinity to a strength of 0, and to no
-  other, is only tested.
+- In a full or top-only draw, an item with a log strength of minus infinity comes after every item
+  with a finite one. That `new` gives minus infinity to a strength of 0, and to no other, is only
+  tested.
 
 **Narrowing**
 - `narrowed` accepts every field of distinct, known items, and nothing else. Its model has just the
@@ -153,16 +153,18 @@ or a call that never ends.
   valid input, and nothing else.
 
 **Fits**
+
+No fit, to rankings or to contests, is proved to be the likeliest, even one that's marked `:likeliest`.
+Nor is it proved that valid input gets fitted strengths and not a failure. Both are only tested.
+
 - `Mallows.fit` and `fit_noise` accept all valid input, and nothing else. `fit`'s reference has each
   of the given items once, and its noise is the one that `fit_noise` gives for that reference.
-- Given at most 16 items, `Mallows.fit` says `:likeliest`. That the order really is the best is only
-  tested.
+- Given at most 16 items, `Mallows.fit` says `:likeliest`.
 - If any item or group never lost to the rest, `PlackettLuce.fit` warns. So `:finite` means that
   there's no such group.
 - A warning's `winners` never lost to any other item, and are the smallest such group. Its `others`
   are the rest of the items, in the order given, and neither list is empty.
-- A model from `PlackettLuce.fit` or `fit_smoothed` has the given items, in that order. That the
-  search for its strengths succeeds is only tested.
+- A model from `PlackettLuce.fit` or `fit_smoothed` has the given items, in that order.
 
 **Fits to contests**
 - Both Mallows fits accept all valid input, and nothing else. A fitted reference has each of the given
@@ -174,8 +176,10 @@ or a call that never ends.
 
 **Speed**
 - Once the items have been looked up, the work of counting a ranking's swapped pairs is limited by
-  its own length, however long the reference is. That of finding an unbeaten group is in proportion
-  to the input. The speed of a whole call is only tested.
+  its own length, however long the reference is.
+- `PlackettLuce.fit` looks for an unbeaten group with work in proportion to its input.
+
+The speed of the same search among contests is only tested, and so is that of any whole call.
 
 ## What's only tested
 - That a new project can add the package as shown above, grant it nothing, and build and run this
