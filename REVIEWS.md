@@ -74,3 +74,74 @@ near the likeliest, which these aren't. It takes a ladder this steep and long, s
    extra wins. The ranking 0, 1, 3, 2 then has a probability of 1e-200. In a model that's rebuilt from
    `strengths()` it has 0.5, since the last two were rounded to 0. NOTES.md mentions the rounding, but
    README.md doesn't tell users to save `log_strengths()`.
+
+## 2027-01-08, at 476a053
+A second review, of what the first didn't try. Two bugs were found, both in
+`PlackettLuce.fit_smoothed_to_contests`, and one program shows both.
+
+### What I tried
+All of it went through separate projects that added the package.
+- Smoothing very one-sided results with round numbers of extra wins, which showed the bugs. About
+  7,800 finite fits of such contests without smoothing had no failure, and nor did 13,700 fits of
+  such plain rankings.
+- `stet release` in the importing project, with 15 types of item, including optionals, ranged
+  integers, arrays and Decimals. Each one passed.
+- A JavaScript build. 2,400 fits and 400 draws gave just what the native build did.
+- 200 tasks drawing from the same two models, and a model as a `const`.
+- 600 Mallows fits of 17 to 40 items. No single move improved a reference, and each noise was the
+  likeliest for its reference. 10,000 items in tangles of 16 took 13 seconds.
+
+### Bug 1: smoothing fails on valid contests
+**Input.** Players 0 to 19 are a ladder, where each beats the next 100 times. Player 19 beats a
+newcomer once, and that one beats a second newcomer once. There are no upsets, and the extra wins are
+the 0.5 that README.md suggests.
+
+```stet
+import local/rankings { Contest, PlackettLuce }
+
+fn beats(a: Int, b: Int) -> Contest<Int> { Contest { field: [a, b], ranking: [a] } }
+
+fn main() {
+  (n, wins) = (20, 100)
+  var games = List<Contest<Int>>()
+  for i in 0..n - 1 { games += List.filled(wins, beats(i, i + 1)) }
+  games += [beats(n - 1, n), beats(n, n + 1)]
+  model = PlackettLuce.fit_smoothed_to_contests(List.filled_by(n + 2, i => Int(i)), games, 0.5)
+  Console.print("{model.narrowed([n, 11]).probability([n])}")
+}
+```
+
+**The right answer** is a model, since README.md says "Always finite strengths". The program should
+print 0.150496. That's from solving the ladder link by link to 150 digits, and checking that each
+player's expected wins match their real and extra ones.
+
+**What it did.** It failed with `:not_converged`, "the search for the likeliest strengths didn't
+settle", in a release build too. README.md says that no input is known to cause that. Smoothing is
+what a user turns to after a warning, so no other call gives strengths for these games.
+
+- It also fails for `(n, wins)` = `(30, 50)`. With 1 extra win, it fails for `(15, 200)` without the
+  second newcomer.
+- With 0.4999 or 0.5001 extra wins, the program above gets the right answer.
+- It isn't only built ladders. I generated races among near neighbors, with rare or no upsets, and
+  smoothed them by 0.1, 0.5 and 1. Of about 19,000 fits, 4 failed, and the smallest was 500 races of 5
+  among 50 runners, with 0.1.
+
+### Bug 2: on similar contests, smoothing misplaces the newcomers with no warning
+**Input.** The same program, with other sizes. **The right answers** come from the same solver.
+
+| `(n, wins)` | It printed | Should be | Placed level with player | Should be |
+|-|-|-|-|-|
+| `(20, 500)` | 0.992880 | 0.699182 | 10 | 11 |
+| `(40, 100)` | 3.9e-11 | 2.1e-13 | 23 | 25 |
+| `(30, 500)` | 0.162624 | 1.1e-10 | 11 | 17 |
+
+This is like the first review's bug, but in the smoothed fit, and with as few as 22 players. README.md's
+limits don't cover the first two rows. The extra wins are far above 0.000001, and the longest odds in
+any game under the right strengths are about 1e18 and 4e18 to 1, which is short of its 1e20.
+
+### For the owner to decide
+4. **Should smoothing put a player far above the only one who beat them?** In bug 1's right answer,
+   both newcomers are level with player 12, and the first is favored by 2e11 to 1 over player 19, who
+   won their only game. That follows from "an extra win is a win over all the items", so it isn't a
+   bug. But with 0.4999 extra wins they're level with player 17, and with 0.5001 with player 5.
+   README.md recommends strengths for ladders, and doesn't warn of this.
