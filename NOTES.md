@@ -1,13 +1,7 @@
 # Notes
 
 ## Open questions about the spec
-- **In what order do several items with a strength of 0 come?** The ticket doesn't say. They're
-  shuffled fairly, as equal strengths are, so no new result is always last, and a page has a chance
-  whichever way they were put at its bottom. With k of them, each full order has 1/k! of the chance of
-  the ranking above them. The other choice is to keep them in the order given.
-- **What if every strength is 0?** Such a model is accepted, since a field may have only new results,
-  and it's a fair shuffle. `strengths()` gives 0 for each, as the ticket says, so in this one case they
-  don't add up to 1 and aren't the chances of coming first.
+None.
 
 ## Rules that must always hold
 1. No ranking repeats an item, or has one that I didn't supply.
@@ -45,6 +39,7 @@
 - Asking for more places than there are items gives all of them.
 - A strength of 0 or -0, or a log strength of minus infinity, is accepted. Its item takes a random
   number in its turn. Among themselves, such items are drawn as if each had a strength of 1.
+- A field whose strengths are all 0 is accepted, is a fair shuffle, and reads back as all 0.
 - Fitting ignores empty rankings, and fails if there are no others.
 - Rankings that stray further from the reference than chance would are fitted with a noise of 1.
 - A fitted reference ends with the items that no ranking lists, in the order that they were given.
