@@ -139,3 +139,15 @@ pub fn races_that_the_strong_avoid() -> List<Contest<Int>> {
     Contest { ranking: speed.narrowed(field).draw(() => rng.float()), field }
   })
 }
+
+// A contest of two that lists only its winner.
+pub fn game(winner: Int, loser: Int) -> Contest<Int> {
+  Contest { field: [winner, loser], ranking: [winner] }
+}
+
+// Each number wins this many games against the next, and loses this many.
+pub fn steep_ladder(size: Size, wins: Size, losses: Size) -> List<Contest<Int>> {
+  numbers_below(size - 1).flat_map(at => {
+    List.filled(wins, game(at, at + 1)) + List.filled(losses, game(at + 1, at))
+  })
+}
