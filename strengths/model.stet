@@ -388,9 +388,9 @@ pub fn PlackettLuce.fit_smoothed_to_contests(
   contests: [Contest<Item>],
   extra_wins: F64,
 ) -> PlackettLuce<Item> fails Problem | BadContest {
-  claim if succeeds {
-    can_fit_contests(items, contests) and result.items() == items and result.has_finite_logs()
-  }
+  claim succeeds
+    == (can_fit_contests(items, contests) and extra_wins.is_finite() and extra_wins > 0.0)
+  claim if succeeds { result.items() == items and result.has_finite_logs() }
 
   check_extra_wins(extra_wins)
   outcomes = outcomes_of(Catalog.new(items), contests)
