@@ -23,6 +23,7 @@ None.
     A full or top-only ranking that puts it there has a probability of 0.
 14. A model with no strength of 0 gives the draws and probabilities that it did before 0 was allowed.
 15. A fitted log strength is always finite.
+16. Smoothing valid contests always gives me finite strengths.
 
 ## Other rules that a user would notice
 - A short list without a field is top-only. Probabilities are floats from the model's formula, and

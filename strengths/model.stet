@@ -395,7 +395,12 @@ pub fn PlackettLuce.fit_smoothed_to_contests(
   check_extra_wins(extra_wins)
   outcomes = outcomes_of(Catalog.new(items), contests)
   logs = if has_only_full_fields(items.size, outcomes) {
-    smoothing.likeliest_logs(items.size, outcomes.map(outcome => outcome.ranking), extra_wins)
+    rankings = outcomes.map(outcome => outcome.ranking)
+
+    // No input is known to stall this search, but the other one can't fail.
+    smoothing.likeliest_logs(items.size, rankings, extra_wins) catch _ {
+      search.smoothed_logs(items.size, outcomes, extra_wins)
+    }
   } else {
     search.smoothed_logs(items.size, outcomes, extra_wins)
   }

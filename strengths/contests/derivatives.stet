@@ -23,7 +23,8 @@ pub type Evidence { entrants: List<Entrant>, pub readonly extra_wins: F64 }
 // The extra wins may be 0.
 pub fn Evidence.new(outcomes: [Outcome], extra_wins: F64) -> Evidence {
   // Only the ratio of the weights matters, and keeping them small stops their sums overflowing.
-  unit = max(extra_wins, 1.0)
+  // The unit is a power of two, so that real and extra wins still cancel exactly.
+  unit = F64(1).ldexp(max(extra_wins.frexp().1 - 1, 0))
   entrants = outcomes.flat_map(outcome => entrants_of(outcome, 1.0 / unit))
   Evidence { entrants, extra_wins: extra_wins / unit }
 }
@@ -110,11 +111,17 @@ pub fn Derivatives.new(take logs: List<F64>, evidence: Evidence) -> Derivatives 
 
   var hub_stiffnesses = List<F64>()
   if evidence.extra_wins > 0.0 {
+    // The strongest item is everyone's rival for the extra wins.
+    strongest = logs.find_max_by(log => log) else panic("there's an item")
     for item, share in shares_of(logs) {
       expected_wins = evidence.extra_wins * F64(logs.size) * share
-      sums[item].add(evidence.extra_wins - expected_wins)
       tension += expected_wins
       hub_stiffnesses.push(expected_wins)
+      if item == strongest { continue }
+      for term in [evidence.extra_wins, -expected_wins] {
+        sums[item].add(term)
+        sums[strongest].add(-term)
+      }
     }
   }
 
@@ -130,7 +137,7 @@ pub fn Derivatives.new(take logs: List<F64>, evidence: Evidence) -> Derivatives 
   }
 }
 
-// The shares have to add up to 1 very closely, or the search would never stop raising everyone.
+// The shares have to add up to 1 very closely, since the strongest item is left with any error.
 fn shares_of(logs: [F64]) -> List<F64> {
   top = logs.max() else 0.0
   strengths = logs.map(log => (log - top).exp())

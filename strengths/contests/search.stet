@@ -19,15 +19,20 @@ const slightest_wins = 1e-9
 
 // The maximum has to be finite, so no group but the whole may be unbeaten.
 pub fn likeliest_logs(size: Size, outcomes: [Outcome]) -> List<F64> fails Problem {
-  climb(size, outcomes, 0.0)
+  summit = climb(size, outcomes, 0.0)
+  if not summit.is_reached { fail :not_converged }
+  summit.logs
 }
 
 // Credits each item with some wins over everyone, which makes the maximum finite.
-pub fn smoothed_logs(size: Size, outcomes: [Outcome], extra_wins: F64) -> List<F64> fails Problem {
-  climb(size, outcomes, max(extra_wins, slightest_wins))
+pub fn smoothed_logs(size: Size, outcomes: [Outcome], extra_wins: F64) -> List<F64> {
+  climb(size, outcomes, max(extra_wins, slightest_wins)).logs
 }
 
-fn climb(size: Size, outcomes: [Outcome], extra_wins: F64) -> List<F64> fails Problem {
+// If the top wasn't reached, these are the likeliest log strengths that were found.
+data Summit { logs: List<F64>, is_reached: Bool }
+
+fn climb(size: Size, outcomes: [Outcome], extra_wins: F64) -> Summit {
   evidence = Evidence.new(outcomes, extra_wins)
   headroom = Headroom.new(size, outcomes, evidence.extra_wins)
   var here = Derivatives.new(List.filled(size, 0.0), evidence), damping = 0.01
@@ -38,12 +43,15 @@ fn climb(size: Size, outcomes: [Outcome], extra_wins: F64) -> List<F64> fails Pr
     (next, scale) = advance(here, step, evidence, headroom)
 
     // A step that gains nothing only marks the top if it wasn't the damping that kept it short.
-    if max(step.slope, damping) <= here.negligible_slope { return next.logs }
+    if max(step.slope, damping) <= here.negligible_slope {
+      return Summit { logs: next.logs, is_reached: true }
+    }
+
     damping = if scale == 1.0 { min(damping / 10.0, step.slope) } else { damping / scale }
     here = next
   }
 
-  fail :not_converged
+  Summit { logs: here.logs, is_reached: false }
 }
 
 // Halves the step until it's sure to gain, and returns where it ends and how much of it was taken.
