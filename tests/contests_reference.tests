@@ -1,8 +1,8 @@
 import random
 import rankings { Contest, Mallows }
 import ./helpers {
-  all_rankings, among, letters, matches, numbers_below, plain_swapped_pairs,
-  races_that_the_strong_avoid, random_contests, rotations, with_full_fields,
+  all_rankings, among, game, letters, matches, numbers_below, plain_swapped_pairs,
+  races_that_the_strong_avoid, random_contests, rotations, steep_ladder, with_full_fields,
 }
 
 fn total_swaps(reference: [Int], contests: [Contest<Int>]) -> Int {
@@ -70,4 +70,21 @@ test "full fields give the reference that their rankings do, even among ties" (s
     expect fit.model().noise == expected.model().noise
     expect (fit is :likeliest(_)) == (expected is :likeliest(_))
   }
+}
+
+fn expect_exact_reference(items: [Int], contests: [Contest<Int>], expected: [Int]) {
+  fit = Mallows.fit_to_contests(items, contests)
+  expect fit.model().reference() == expected
+  expect fit is :likeliest(model) and model.noise == 0.0
+}
+
+test "a ladder with no upsets gives its own order" {
+  items = numbers_below(each(18, 1000))
+  expect_exact_reference(items.reversed(), steep_ladder(items.size, 1, 0), items)
+}
+
+test "contests with no upsets leave the items that they don't list last, in the order given" {
+  contests = List.filled_by(38, at => Contest<Int> { field: [at, at + 1, at + 2], ranking: [at] })
+  expected = numbers_below(39) + [41, 40, 39]
+  expect_exact_reference(numbers_below(42).reversed(), contests + [game(38, 39)], expected)
 }
