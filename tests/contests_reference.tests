@@ -88,3 +88,29 @@ test "contests with no upsets leave the items that they don't list last, in the 
   expected = numbers_below(39) + [41, 40, 39]
   expect_exact_reference(numbers_below(42).reversed(), contests + [game(38, 39)], expected)
 }
+
+test "if some order agrees with every contest, so does the fitted reference" (seed: Int) {
+  var rng = random.new(seed)
+  size = rng.between(17, 80)
+  truth = rng.sample(numbers_below(size), size)
+
+  // Each field is from a stretch of that order, so near neighbors may be all that ever meet.
+  width = [2, 3, 6, size][rng.below(4)]
+  contests = List.filled_by(rng.between(1, 6 * size), index => {
+    start = rng.between(0, size - width)
+    field = rng.sample(truth[start..start + width], rng.between(2, min(width, 4)))
+    ranking = truth.filter(item => field.has(item))
+    Contest { field, ranking: ranking.first_items(rng.between(Int(index == 0), field.size)) }
+  })
+
+  fit = Mallows.fit_to_contests(numbers_below(size), contests)
+  expect total_swaps(fit.model().reference(), contests) == 0
+  expect fit is :likeliest(model) and model.noise == 0.0
+  unlisted = numbers_below(size).filter(item => contests.all(other => not other.ranking.has(item)))
+  expect fit.model().reference().last_items(unlisted.size) == unlisted
+}
+
+test "of several orders that agree with every contest, the one with more net wins first is kept" {
+  fit = Mallows.fit_to_contests(letters("abcde"), matches("ab cd cd de"))
+  expect fit is :likeliest(model) and model.reference() == letters("cabde")
+}
