@@ -24,6 +24,7 @@ None.
 14. A model with no strength of 0 gives the draws and probabilities that it did before 0 was allowed.
 15. A fitted log strength is always finite.
 16. Smoothing valid contests always gives me finite strengths.
+17. If some order agrees with all my contests, my fitted reference does too, with a noise of 0.
 
 ## Other rules that a user would notice
 - A short list without a field is top-only. Probabilities are floats from the model's formula, and

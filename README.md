@@ -104,7 +104,7 @@ Each fit has a twin, which judges each contest by the model narrowed to its fiel
 | | |
 |-|-|
 | `Mallows.fit_noise_to_contests(reference, contests)` | The likeliest noise. |
-| `Mallows.fit_to_contests(items, contests)` | `:likeliest(model)`, or perhaps `:approximate(model)` if more than 16 items are listed. |
+| `Mallows.fit_to_contests(items, contests)` | `:likeliest(model)`, or perhaps `:approximate(model)` if more than 16 items are listed. But if some order agrees with every contest, you always get such an order, as `:likeliest` with a noise of 0. |
 | `PlackettLuce.fit_to_contests(items, contests)` | `:never_compared(warning)` if the items fall into `parts` where nobody beat anybody in another part. Otherwise `:no_finite_estimate(warning)`, whose `winners` are the smallest group that no outsider beat, or `:finite(model)` if there's none. |
 | `PlackettLuce.fit_smoothed_to_contests(items, contests, extra_wins)` | Always finite strengths. An extra win is a win over all the items. |
 

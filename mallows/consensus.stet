@@ -5,6 +5,8 @@
 // groups that no majority wants to mix. If every group is small enough to solve exactly, the whole
 // order is the best.
 
+import ../contest { Outcome }
+import ./agreement
 import ./votes { Votes }
 
 // Solving a group takes about 20 ms at this size, and twice as long for each extra item.
@@ -32,6 +34,21 @@ pub fn find(votes: Votes) -> Consensus {
   }
 
   Consensus { order: order.map(place => guess[place]) + guess[listed..], is_best }
+}
+
+// When each item has met only a few others, moving one at a time can miss even an order that agrees
+// with every contest. But where the search does find a best order, its choice among equals stands.
+pub fn find_for_contests(size: Size, outcomes: [Outcome]) -> Consensus {
+  claim is_order(result.order, size)
+  claim if size <= largest_exact_group { result.is_best }
+
+  agreed = agreement.find(size, outcomes) else return find(Votes.of_contests(size, outcomes))
+  if not agreed.is_only {
+    found = find(Votes.of_contests(size, outcomes))
+    if found.is_best { return found }
+  }
+
+  Consensus { order: agreed.order, is_best: true }
 }
 
 // Whether it has each of the numbers below `size` once.

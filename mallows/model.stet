@@ -115,7 +115,8 @@ pub fn Mallows.fit(items: [Item], rankings: [List<Item>]) -> MallowsFit<Item> fa
   if found.is_best { :likeliest(model) } else { :approximate(model) }
 }
 
-// Like `fit`, but each contest is judged by the model narrowed to its field.
+// Like `fit`, but each contest is judged by the model narrowed to its field. If some order agrees
+// with every contest, the result is such an order with a noise of 0, however many items there are.
 pub fn Mallows.fit_to_contests(items: [Item], contests: [Contest<Item>]) -> MallowsFit<Item>
     fails Problem | BadContest {
   claim succeeds == can_fit_contests(items, contests)
@@ -130,7 +131,7 @@ pub fn Mallows.fit_to_contests(items: [Item], contests: [Contest<Item>]) -> Mall
   claim if succeeds and items.size <= 16 { result is :likeliest(_) }
 
   catalog = Catalog.new(items)
-  found = consensus.find(Votes.of_contests(items.size, outcomes_of(catalog, contests)))
+  found = consensus.find_for_contests(items.size, outcomes_of(catalog, contests))
   proof pigeonhole_in_range(found.order, position => position, 0, items.size)
   model = Mallows<Item>.fit_noise_to_contests(catalog.items_at(found.order), contests)
   if found.is_best { :likeliest(model) } else { :approximate(model) }

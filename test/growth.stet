@@ -122,7 +122,18 @@ fn smooth_long_contests_of_near_ties() {
   }
 }
 
+fn order_a_long_ladder() {
+  items = numbers_below(1_000_000)
+  games = items[1..].map(item => Contest<Int> { field: [item, item - 1], ranking: [item - 1] })
+  check_quickly("the reference of a long ladder", () => {
+    Mallows.fit_to_contests(items.reversed(), games) is :likeliest(model)
+      and model.reference() == items
+      and model.noise == 0.0
+  })
+}
+
 fn main() {
+  order_a_long_ladder()
   smooth_one_long_contest()
   smooth_long_contests_of_near_ties()
   narrow_a_large_catalog()

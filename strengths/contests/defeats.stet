@@ -127,7 +127,7 @@ fn losses_in(outcome: Outcome) -> List<(Int, Int)> {
     + outcome.unlisted.map(item => (Int(item), Int(last)))
 }
 
-fn graph_of(size: Size, edges: [(Int, Int)]) -> Graph {
+pub fn graph_of(size: Size, edges: [(Int, Int)]) -> Graph {
   Graph.from_edges(size, edges) else panic("a graph can't hold more than 2^30 items or defeats")
 }
 
