@@ -29,3 +29,29 @@ test "one newcomer below a ladder with no upsets is smoothed" {
   model = PlackettLuce.fit_smoothed_to_contests(rising_or_falling(16), games, 1.0)
   expect_chance(model, 15, 8, 0.168738)
 }
+
+test "two newcomers below a steeper ladder are smoothed to their likeliest level" {
+  (size, expected) = each((20, 0.699182), (30, 1.05239e-10))
+  games = two_below_a_ladder(size, 500)
+  model = PlackettLuce.fit_smoothed_to_contests(rising_or_falling(size + 2), games, 0.5)
+  expect_chance(model, size, 11, expected)
+}
+
+fn fitted(items: [Int], contests: [Contest<Int>]) -> PlackettLuce<Int> {
+  :finite(model) = PlackettLuce.fit_to_contests(items, contests) else panic("nobody is unbeaten")
+  model
+}
+
+test "two newcomers who lost to the top and beat the bottom are level with the middle" {
+  size = each(61, 201)
+  games = steep_ladder(size, 9, 1)
+    + [game(size, size + 1), game(size + 1, size), game(0, size), game(size + 1, size - 1)]
+  model = fitted(rising_or_falling(size + 2), games)
+  for newcomer in [size, size + 1] { expect_chance(model, newcomer, size / 2, 0.5) }
+}
+
+test "a newcomer who beat the top and lost to the bottom is level with the middle" {
+  size = each(61, 201)
+  games = steep_ladder(size, 9, 1) + [game(size, 0), game(size - 1, size)]
+  expect_chance(fitted(rising_or_falling(size + 1), games), size, size / 2, 0.5)
+}
