@@ -1,6 +1,8 @@
 // Strengths from results so one-sided that some players are only held in place at huge odds.
 
+import random
 import rankings { Contest, PlackettLuce }
+import ./balance { expect_balanced }
 import ./helpers { game, numbers_below, steep_ladder }
 
 fn rising_or_falling(size: Size) -> List<Int> {
@@ -54,4 +56,58 @@ test "a newcomer who beat the top and lost to the bottom is level with the middl
   size = each(61, 201)
   games = steep_ladder(size, 9, 1) + [game(size, 0), game(size - 1, size)]
   expect_chance(fitted(rising_or_falling(size + 1), games), size, size / 2, 0.5)
+}
+
+data League { size: Size, group_size: Size, contests: List<Contest<Int>> }
+
+// Draws a steep ladder, and groups of newcomers who each have a result or two against those before
+// them.
+fn random_league(edit rng: random.Rng, can_be_unbeaten: Bool) -> League {
+  rungs = rng.between(2, 60)
+  group_size = rng.between(1, 4)
+  losses = if can_be_unbeaten { rng.below(2) } else { 1 }
+  var size = rungs, contests = steep_ladder(rungs, [3, 9, 200][rng.below(3)], losses)
+  for _ in 0..rng.between(1, 6) {
+    first = size
+    size += group_size
+    for member in first + 1..size {
+      contests += List.filled(rng.between(1, 9), game(member - 1, member))
+      if not can_be_unbeaten or rng.below(2) == 0 { contests.push(game(member, member - 1)) }
+    }
+
+    // The ends of the ladder and the latest newcomer give the longest odds.
+    rivals = List.filled_by(3, _ => [0, rungs - 1, first - 1, rng.below(first)][rng.below(4)])
+    var results = [game(rivals[0], first), game(size - 1, rivals[1])].list()
+    if can_be_unbeaten { results = rng.sample(results, rng.between(1, 2)) }
+    for edit result in results {
+      if rng.below(3) == 0 { _ = result.field.push_unique(rivals[2]) }
+      if rng.below(3) == 0 { result.ranking.push_unique(result.field[1]) }
+    }
+
+    contests += results
+  }
+
+  League { size, group_size, contests }
+}
+
+fn logs_by_number(model: PlackettLuce<Int>) -> List<F64> {
+  model.log_strengths().sorted_by(((item, _)) => item).map(((_, log)) => log)
+}
+
+test "every group is at its likeliest level, however long the odds that hold it" (seed: Int) {
+  var rng = random.new(seed)
+  League { size, contests, .. } = random_league(edit rng, can_be_unbeaten: false)
+  model = fitted(rng.sample(numbers_below(size), size), contests)
+  expect_balanced(logs_by_number(model), contests, 0.0)
+}
+
+// The hardest case is extra wins that just cancel a group's loss, so that nothing else pulls on it.
+test "smoothing puts every group at its likeliest level too" (seed: Int) {
+  var rng = random.new(seed)
+  League { size, group_size, contests } = random_league(edit rng, can_be_unbeaten: true)
+  items = rng.sample(numbers_below(size), size)
+  for extra_wins in [1.0 / F64(group_size), [1e-9, 0.1, 0.5, 3.0][rng.below(4)]] {
+    model = PlackettLuce.fit_smoothed_to_contests(items, contests, extra_wins)
+    expect_balanced(logs_by_number(model), contests, extra_wins)
+  }
 }
