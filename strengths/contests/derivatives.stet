@@ -43,7 +43,15 @@ fn entrants_of(outcome: Outcome, weight: F64) -> List<Entrant> {
 // A pool's strength divides into its item's `share` and the `rest`, whose strongest is the `rival`.
 // A last entrant is its own rival and has no rest, so nothing that's passed from pool to pool
 // reaches another contest.
-data Pool { item: Size, wins: F64, share: F64, rest: F64, rival: Size }
+data Pool {
+  item: Size,
+  wins: F64,
+  share: F64,
+  rest: F64,
+  rival: Size,
+  lead: F64,  // The item's log strength less the rival's.
+  is_last: Bool,
+}
 
 fn pools_of(logs: [F64], entrants: [Entrant]) -> List<Pool> {
   // The strength so far is kept as a multiple of the rival's, so it can't overflow or vanish.
@@ -59,7 +67,7 @@ fn pools_of(logs: [F64], entrants: [Entrant]) -> List<Pool> {
     multiple.add(own)
 
     total = multiple.value()
-    pools.push(Pool { item, wins, share: own / total, rest: others / total, rival })
+    pools.push(Pool { item, wins, share: own / total, rest: others / total, rival, lead, is_last })
     if lead > 0.0 { rival = item }
   }
 
@@ -67,13 +75,16 @@ fn pools_of(logs: [F64], entrants: [Entrant]) -> List<Pool> {
   pools
 }
 
+// The strongest item is everyone's rival for the extra wins. Without any, there are no springs.
+data Hub { strongest: Size, stiffnesses: List<F64> }
+
 pub type Derivatives {
   pub readonly logs: List<F64>,
   pub readonly gradient: List<F64>,
   pub readonly negligible_slope: F64,  // Rounding alone could give a Newton step this much.
   pools: List<Pool>,
   stiffnesses: List<F64>,
-  hub_stiffnesses: List<F64>,  // This is empty if there are no extra wins.
+  hub: Hub,
 }
 
 // A group may have a million results among its members, and be held in place by a millionth of a
@@ -86,7 +97,7 @@ pub fn Derivatives.new(take logs: List<F64>, evidence: Evidence) -> Derivatives 
   // `owed` is how many of the places so far were expected to go to the entrants that are left.
   var owed = Sum {}, tension = 0.0
   for at, pool in pools {
-    Pool { item, wins, share, rest, rival } = pool
+    Pool { item, wins, share, rest, rival, lead, .. } = pool
     owed.add(wins)
     places = owed.value()
 
@@ -98,7 +109,7 @@ pub fn Derivatives.new(take logs: List<F64>, evidence: Evidence) -> Derivatives 
 
     // The strongest of a pool has been handed the pulls of everyone above, and hands those on too.
     // An underdog's win is added apart from its chance, which may be too slight to show beside it.
-    is_strongest = logs[item] > logs[rival]
+    is_strongest = lead > 0.0
     pull = if is_strongest { owed.rounded } else { -places * share }
     for term in [if is_strongest { owed.error } else { wins }, pull] {
       sums[item].add(term)
@@ -109,14 +120,13 @@ pub fn Derivatives.new(take logs: List<F64>, evidence: Evidence) -> Derivatives 
     stiffnesses[at] = owed.rounded * share
   }
 
-  var hub_stiffnesses = List<F64>()
+  strongest = logs.find_max_by(log => log) else panic("there's an item")
+  var hub = Hub { strongest, stiffnesses: [] }
   if evidence.extra_wins > 0.0 {
-    // The strongest item is everyone's rival for the extra wins.
-    strongest = logs.find_max_by(log => log) else panic("there's an item")
     for item, share in shares_of(logs) {
       expected_wins = evidence.extra_wins * F64(logs.size) * share
       tension += expected_wins
-      hub_stiffnesses.push(expected_wins)
+      hub.stiffnesses.push(expected_wins)
       if item == strongest { continue }
       for term in [evidence.extra_wins, -expected_wins] {
         sums[item].add(term)
@@ -133,7 +143,7 @@ pub fn Derivatives.new(take logs: List<F64>, evidence: Evidence) -> Derivatives 
     negligible_slope: tension * coarseness.powi(2),
     pools,
     stiffnesses,
-    hub_stiffnesses,
+    hub,
   }
 }
 
@@ -172,64 +182,88 @@ fn Sum.value(self) -> F64 { @rounded + @error }
 fn Sum.settle(edit self) { @add(replace(edit @error, 0.0)) }
 
 // The second derivatives, negated. There's a stiffness for each pool's spring.
-pub type Curvature { pools: [Pool], stiffnesses: List<F64>, to_hub: List<Spring> }
+pub type Curvature { pools: [Pool], stiffnesses: List<F64>, hub: Hub }
 
 // A spring across a wide gap is so slack that Newton's method would leap far past where it
 // tightens. So each one is stiffened, by enough that closing its gap would cost about `damping`.
 pub fn Derivatives.curvature(self, damping: F64) -> Curvature {
-  var stiffnesses = copy @stiffnesses, favorite = 0.0
+  // An unlisted item's gap is from the favorite for the last listed place.
+  var stiffnesses = copy @stiffnesses, below_favorite = 0.0
   for at, pool in @pools {
-    item = pool.item
-    if item == pool.rival { continue }
-
-    // An unlisted item's gap is from the favorite for the last listed place.
-    if pool.wins > 0.0 { favorite = max(@logs[item], @logs[pool.rival]) }
-    gap = favorite - min(@logs[item], @logs[pool.rival])
-    stiffnesses[at] += stiffening(damping, gap)
+    if pool.is_last { continue }
+    if pool.wins > 0.0 { below_favorite = 0.0 }
+    stiffnesses[at] += stiffening(damping, below_favorite + pool.lead.abs())
+    below_favorite += max(pool.lead, 0.0)
   }
 
-  top = @logs.max() else 0.0
-  to_hub = List.filled_by(@hub_stiffnesses.size, item => {
-    stiffness = @hub_stiffnesses[item] + stiffening(damping, top - @logs[item])
-    Spring { from: item, to: @logs.size, stiffness }
-  })
+  var hub = copy @hub
+  for item, edit stiffness in hub.stiffnesses {
+    stiffness += stiffening(damping, @logs[hub.strongest] - @logs[item])
+  }
 
-  Curvature { pools: @pools, stiffnesses, to_hub }
+  Curvature { pools: @pools, stiffnesses, hub }
 }
 
 fn stiffening(damping: F64, gap: F64) -> F64 { damping / (1.0 + gap * gap) }
 
 // Returns the direction whose product with the curvature is the gradient, to about three digits.
 pub fn Curvature.solve(self, gradient: [F64]) -> List<F64> {
-  // The hub comes after the items, and takes the force that they leave over.
-  forces = if @to_hub.is_empty() { copy gradient } else { gradient + [-math.exact_sum(gradient)] }
-  network = @rough_network(forces.size)
-  moves = conjugate_gradients(forces, direction => @times(direction), left => network.moves(left))
-  moves[..gradient.size].map(move => move - moves[moves.size - 1])
+  network = @rough_network(gradient.size)
+  moves = conjugate_gradients(gradient, direction => @times(direction), left => network.moves(left))
+
+  // Moving everyone changes nothing, so the hub stays still, or else the last item.
+  drift = if @hub.stiffnesses.is_empty() {
+    moves[moves.size - 1]
+  } else {
+    moves[@hub.strongest] + @hub.offset(moves)
+  }
+
+  moves.map(move => move - drift)
 }
 
+// As in the gradient, each move is measured from the rival's, and each pull is taken from the
+// rival. So items that move together leave no rounding, however stiff the springs between them.
 fn Curvature.times(self, direction: [F64]) -> List<F64> {
-  var stretches = List.filled(@pools.size, 0.0), mean = 0.0
+  // `offset` is how much further the mean of the rest of a pool moves than its rival.
+  var stretches = List.filled(@pools.size, 0.0), offset = 0.0
   for at, pool in reverse @pools {
-    stretches[at] = direction[pool.item] - mean
-    mean = direction[pool.item] - pool.rest * stretches[at]
+    stretch = (direction[pool.item] - direction[pool.rival]) - offset
+    offset = if pool.lead > 0.0 { -pool.rest * stretch } else { offset + pool.share * stretch }
+    stretches[at] = stretch
   }
 
   // The pull on the rest of a pool is divided among its items by their shares.
   var pulls = List.filled(direction.size, 0.0), passed_on = 0.0
   for at, pool in @pools {
     pull = @stiffnesses[at] * stretches[at]
-    pulls[pool.item] += pull - passed_on * pool.share
+    own = pull - passed_on * pool.share
     passed_on = passed_on * pool.rest + pull
+    if pool.item == pool.rival { continue }
+    force = if pool.lead > 0.0 { passed_on } else { own }
+    pulls[pool.item] += force
+    pulls[pool.rival] -= force
   }
 
-  for spring in @to_hub {
-    pull = spring.stiffness * (direction[spring.from] - direction[spring.to])
-    pulls[spring.from] += pull
-    pulls[spring.to] -= pull
+  hub_offset = @hub.offset(direction)
+  for item, stiffness in @hub.stiffnesses {
+    if item == @hub.strongest { continue }
+    pull = stiffness * ((direction[item] - direction[@hub.strongest]) - hub_offset)
+    pulls[item] += pull
+    pulls[@hub.strongest] -= pull
   }
 
   pulls
+}
+
+// Returns how much further the hub moves than the strongest item, when its springs balance.
+fn Hub.offset(self, moves: [F64]) -> F64 {
+  if @stiffnesses.is_empty() { return 0.0 }
+  pull = math.sum_of_pairs(
+    @stiffnesses,
+    moves,
+    (stiffness, move) => stiffness * (move - moves[@strongest]),
+  )
+  pull / math.sum(@stiffnesses)
 }
 
 // Returns springs that are roughly the same, with a strong item standing in for each pool's mean.
@@ -240,10 +274,15 @@ fn Curvature.times(self, direction: [F64]) -> List<F64> {
 // pin that item down. So there a joint stands in, tied as firmly as the springs that it takes over
 // from.
 fn Curvature.rough_network(self, size: Size) -> Network {
-  var springs = copy @to_hub, joints = Size(0), rival_share = 0.0
+  // The hub is the first joint.
+  var springs = List.filled_by(@hub.stiffnesses.size, item => {
+    Spring { from: item, to: size, stiffness: @hub.stiffnesses[item] }
+  })
+
+  var joints = Size(Int(not springs.is_empty())), rival_share = 0.0
   var stand_in = Size(0), share_stood_for = 0.0, stiffness_held = 0.0
   for at, pool in reverse @pools {
-    if pool.item == pool.rival {
+    if pool.is_last {
       (share_stood_for, rival_share) = (0.0, 1.0)
       continue
     }

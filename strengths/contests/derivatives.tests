@@ -1,7 +1,7 @@
 import math
 import random
 import ../../catalog { Catalog }
-import ../../contest { outcomes_of }
+import ../../contest { Contest, outcomes_of }
 import ../../tests/helpers { numbers_below, random_contests }
 
 test "they agree with filling each place in turn" (seed: Int) {
@@ -12,8 +12,11 @@ test "they agree with filling each place in turn" (seed: Int) {
   direction = [0.5, -2.0, 1.0, 3.0, 0.0]
   contests = random_contests(edit rng, 5, 4, 5)
 
+  // Each contest counts twice, and so does each item's extra win.
+  extra_wins = each(0.0, 2.0)
+  alone = numbers_below(5).map(item => Contest { field: numbers_below(5), ranking: [item] })
   var gradient = [0.0; 5], pulls = [0.0; 5]
-  for contest in contests {
+  for contest in if extra_wins > 0.0 { contests + alone } else { copy contests } {
     for place, winner in contest.ranking {
       left = contest.field.filter(item => not contest.ranking[..place].has(item))
       total = math.sum_of(left, item => logs[item].exp())
@@ -27,9 +30,12 @@ test "they agree with filling each place in turn" (seed: Int) {
   }
 
   outcomes = outcomes_of(Catalog.new(numbers_below(5)), contests)
-  found = Derivatives.new(logs, Evidence.new(outcomes + outcomes, 0.0))
-  for item, slope in found.gradient { expect slope.is_near(gradient[item], 1e-12) }
-  for item, pull in found.curvature(0.0).times(direction) { expect pull.is_near(pulls[item], 1e-7) }
+  found = Derivatives.new(logs, Evidence.new(outcomes + outcomes, extra_wins))
+  unit = max(extra_wins, 1.0)
+  for item, slope in found.gradient { expect (unit * slope).is_near(gradient[item], 1e-12) }
+  for item, pull in found.curvature(0.0).times(direction) {
+    expect (unit * pull).is_near(pulls[item], 1e-7)
+  }
 }
 
 test "many results within a group don't hide a slight pull on it" {
