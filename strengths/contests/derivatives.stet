@@ -7,38 +7,9 @@
 // wins add a spring from each item to a *hub*, which stands for the total strength.
 
 import math
-import ../../contest { Outcome }
-import ../curvature { conjugate_gradients }
+import ../curvature { conjugate_gradients, moved }
+import ./evidence { Entrant, Evidence }
 import ./springs { Network, Spring }
-
-// The entrants of all the contests are kept in one list, with each contest's listed ones first.
-data Entrant {
-  item: Size,
-  wins: F64,  // How many times its contest counts, or 0 if it isn't listed.
-  is_last: Bool,
-}
-
-pub type Evidence { entrants: List<Entrant>, pub readonly extra_wins: F64 }
-
-// The extra wins may be 0.
-pub fn Evidence.new(outcomes: [Outcome], extra_wins: F64) -> Evidence {
-  // Only the ratio of the weights matters, and keeping them small stops their sums overflowing.
-  // The unit is a power of two, so that real and extra wins still cancel exactly.
-  unit = F64(1).ldexp(max(extra_wins.frexp().1 - 1, 0))
-  entrants = outcomes.flat_map(outcome => entrants_of(outcome, 1.0 / unit))
-  Evidence { entrants, extra_wins: extra_wins / unit }
-}
-
-// Returns the entrants of a contest that counts `weight` times.
-fn entrants_of(outcome: Outcome, weight: F64) -> List<Entrant> {
-  if outcome.ranking.is_empty() { return [] }
-  field = outcome.field()
-  List.filled_by(field.size, place => Entrant {
-    item: field[place],
-    wins: if place < outcome.ranking.size { weight } else { 0.0 },
-    is_last: place == field.size - 1,
-  })
-}
 
 // A pool's strength divides into its item's `share` and the `rest`, whose strongest is the `rival`.
 // A last entrant is its own rival and has no rest, so nothing that's passed from pool to pool
@@ -55,12 +26,12 @@ data Pool {
 
 fn pools_of(logs: [F64], entrants: [Entrant]) -> List<Pool> {
   // The strength so far is kept as a multiple of the rival's, so it can't overflow or vanish.
-  var pools = List<Pool>(), rival = Size(0), multiple = Sum {}
+  var pools = List<Pool>(), rival = Size(0), rival_start = 0.0, multiple = Sum {}
   pools.reserve(entrants.size)
   for entrant in reverse entrants {
-    Entrant { item, wins, is_last } = entrant
-    if is_last { (rival, multiple) = (item, Sum {}) }
-    lead = logs[item] - logs[rival]
+    Entrant { item, head_start, wins, is_last } = entrant
+    if is_last { (rival, rival_start, multiple) = (item, head_start, Sum {}) }
+    lead = (logs[item] - logs[rival]) + (head_start - rival_start)
     if lead > 0.0 { multiple = Sum { rounded: multiple.value() * (-lead).exp() } }
     own = if lead > 0.0 { 1.0 } else { lead.exp() }
     others = multiple.value()
@@ -68,7 +39,7 @@ fn pools_of(logs: [F64], entrants: [Entrant]) -> List<Pool> {
 
     total = multiple.value()
     pools.push(Pool { item, wins, share: own / total, rest: others / total, rival, lead, is_last })
-    if lead > 0.0 { rival = item }
+    if lead > 0.0 { (rival, rival_start) = (item, head_start) }
   }
 
   pools.reverse()
@@ -76,7 +47,22 @@ fn pools_of(logs: [F64], entrants: [Entrant]) -> List<Pool> {
 }
 
 // The strongest item is everyone's rival for the extra wins. Without any, there are no springs.
-data Hub { strongest: Size, stiffnesses: List<F64> }
+data Hub { strongest: Size = 0, gaps: List<F64> = [], stiffnesses: List<F64> = [] }
+
+fn Hub.new(logs: [F64], evidence: Evidence) -> Hub {
+  if evidence.extra_wins == 0.0 { return Hub {} }
+  starts = evidence.members.map(members => members.head_start)
+  strongest = moved(logs, starts, 1.0).find_max_by(log => log) else panic("there's an item")
+  gaps = List.filled_by(logs.size, item => {
+    (logs[strongest] - logs[item]) + (starts[strongest] - starts[item])
+  })
+
+  // The shares have to add up to 1 very closely, since the strongest item is left with any error.
+  strengths = gaps.map(gap => (-gap).exp())
+  all_wins = evidence.extra_wins * F64(evidence.members.sum(members => members.count))
+  total = math.exact_sum(strengths)
+  Hub { strongest, gaps, stiffnesses: strengths.map(strength => all_wins * (strength / total)) }
+}
 
 pub type Derivatives {
   pub readonly logs: List<F64>,
@@ -87,12 +73,27 @@ pub type Derivatives {
   hub: Hub,
 }
 
+// What an item won from its rivals less what they won from it, and the same for expected wins. The
+// wins are counted apart, so that where they cancel, the slightest chance still shows.
+data Account { wins: F64 = 0.0, extra_shares: Int = 0, expected: Sum = Sum {} }
+
+fn Account.surplus(self, extra_wins: F64) -> F64 {
+  shares = F64(@extra_shares)
+  extra = shares * extra_wins
+  var surplus = Sum { rounded: @wins }
+  for term in [extra, shares.mul_add(extra_wins, -extra), -@expected.rounded, -@expected.error] {
+    surplus.add(term)
+  }
+
+  surplus.value()
+}
+
 // A group may have a million results among its members, and be held in place by a millionth of a
 // win. So each pull is added to one item and taken from its rival, in sums that keep their rounding
 // errors. The results within a group then cancel out.
 pub fn Derivatives.new(take logs: List<F64>, evidence: Evidence) -> Derivatives {
   pools = pools_of(logs, evidence.entrants)
-  var sums = List.filled(logs.size, Sum {}), stiffnesses = List.filled(pools.size, 0.0)
+  var accounts = List.filled(logs.size, Account {}), stiffnesses = List.filled(pools.size, 0.0)
 
   // `owed` is how many of the places so far were expected to go to the entrants that are left.
   var owed = Sum {}, tension = 0.0
@@ -105,54 +106,46 @@ pub fn Derivatives.new(take logs: List<F64>, evidence: Evidence) -> Derivatives 
     // strongest item. Subtracting a large one would lose what's left.
     if share < 0.5 { owed.add(-places * share) } else { owed = Sum { rounded: places * rest } }
     owed.settle()
+    stiffnesses[at] = owed.rounded * share
     if item == rival { continue }
 
     // The strongest of a pool has been handed the pulls of everyone above, and hands those on too.
-    // An underdog's win is added apart from its chance, which may be too slight to show beside it.
     is_strongest = lead > 0.0
-    pull = if is_strongest { owed.rounded } else { -places * share }
-    for term in [if is_strongest { owed.error } else { wins }, pull] {
-      sums[item].add(term)
-      sums[rival].add(-term)
-    }
-
-    tension += pull.abs()
-    stiffnesses[at] = owed.rounded * share
-  }
-
-  strongest = logs.find_max_by(log => log) else panic("there's an item")
-  var hub = Hub { strongest, stiffnesses: [] }
-  if evidence.extra_wins > 0.0 {
-    for item, share in shares_of(logs) {
-      expected_wins = evidence.extra_wins * F64(logs.size) * share
-      tension += expected_wins
-      hub.stiffnesses.push(expected_wins)
-      if item == strongest { continue }
-      for term in [evidence.extra_wins, -expected_wins] {
-        sums[item].add(term)
-        sums[strongest].add(-term)
+    expected = if is_strongest { -owed.rounded } else { places * share }
+    for (side, sign) in [(item, 1.0), (rival, -1.0)] {
+      edit account = accounts[side]
+      account.expected.add(sign * expected)
+      if is_strongest {
+        account.expected.error -= sign * owed.error
+      } else {
+        account.wins += sign * wins
       }
     }
+
+    tension += expected.abs()
+  }
+
+  hub = Hub.new(logs, evidence)
+  for item, expected in hub.stiffnesses {
+    if item == hub.strongest { continue }
+    for (side, sign) in [(item, 1), (hub.strongest, -1)] {
+      accounts[side].extra_shares += sign * evidence.members[item].count
+      accounts[side].expected.add(F64(sign) * expected)
+    }
+
+    tension += expected
   }
 
   // The larger the logs are, the more coarsely they're rounded.
   coarseness = 1e-13 + 1e-15 * (logs.map(log => log.abs()).max() else 0.0)
   Derivatives {
-    gradient: sums.map(sum => sum.value()),
+    gradient: accounts.map(account => account.surplus(evidence.extra_wins)),
     logs,
     negligible_slope: tension * coarseness.powi(2),
     pools,
     stiffnesses,
     hub,
   }
-}
-
-// The shares have to add up to 1 very closely, since the strongest item is left with any error.
-fn shares_of(logs: [F64]) -> List<F64> {
-  top = logs.max() else 0.0
-  strengths = logs.map(log => (log - top).exp())
-  total = math.exact_sum(strengths)
-  strengths.map(strength => strength / total)
 }
 
 // Returns roughly the total stiffness of each item's springs.
@@ -197,9 +190,7 @@ pub fn Derivatives.curvature(self, damping: F64) -> Curvature {
   }
 
   var hub = copy @hub
-  for item, edit stiffness in hub.stiffnesses {
-    stiffness += stiffening(damping, @logs[hub.strongest] - @logs[item])
-  }
+  for item, edit stiffness in hub.stiffnesses { stiffness += stiffening(damping, @hub.gaps[item]) }
 
   Curvature { pools: @pools, stiffnesses, hub }
 }

@@ -1,7 +1,7 @@
 import math
 import random
 import ../../catalog { Catalog }
-import ../../contest { Contest, outcomes_of }
+import ../../contest { Contest, Outcome, outcomes_of }
 import ../../tests/helpers { numbers_below, random_contests }
 
 test "they agree with filling each place in turn" (seed: Int) {
@@ -30,7 +30,7 @@ test "they agree with filling each place in turn" (seed: Int) {
   }
 
   outcomes = outcomes_of(Catalog.new(numbers_below(5)), contests)
-  found = Derivatives.new(logs, Evidence.new(outcomes + outcomes, extra_wins))
+  found = Derivatives.new(logs, Evidence.new(5, outcomes + outcomes, extra_wins))
   unit = max(extra_wins, 1.0)
   for item, slope in found.gradient { expect (unit * slope).is_near(gradient[item], 1e-12) }
   for item, pull in found.curvature(0.0).times(direction) {
@@ -41,7 +41,7 @@ test "they agree with filling each place in turn" (seed: Int) {
 test "many results within a group don't hide a slight pull on it" {
   rankings: List<List<Size>> = [[0, 1, 2, 3], [1, 0, 3, 2], [0, 1, 3, 2]]
   outcomes = List.filled_by(3000, at => Outcome { ranking: rankings[at % 3], unlisted: [] })
-  evidence = Evidence.new(outcomes, 0.0)
+  evidence = Evidence.new(4, outcomes, 0.0)
   gradient = Derivatives.new([F64(2).ln(), 0.0, -45.0, F64(2).ln() - 45.0], evidence).gradient
 
   // Items 2 and 3 have a strength of 3e^-45, against 3 for first place and 1 or 2 for second.
@@ -54,7 +54,7 @@ test "a long field of close strengths is solved in a few passes" {
   spread = each(1.0, 10.0, 100.0)
   outcome = Outcome { ranking: List.filled_by(size, item => Size(item)), unlisted: [] }
   logs = List.filled_by(size, item => -spread * F64(item) / F64(size))
-  here = Derivatives.new(logs, Evidence.new([outcome], 0.0))
+  here = Derivatives.new(logs, Evidence.new(size, [outcome], 0.0))
   curvature = here.curvature(0.0)
   network = curvature.rough_network(size)
 
@@ -74,6 +74,39 @@ test "a long field of close strengths is solved in a few passes" {
 test "the rounding of a long field doesn't fall on one item" {
   size = 100_000
   outcome = Outcome { ranking: [0], unlisted: List.filled_by(size - 1, at => Size(at + 1)) }
-  gradient = Derivatives.new(List.filled(size, 0.0), Evidence.new([outcome], 0.0)).gradient
+  gradient = Derivatives.new(List.filled(size, 0.0), Evidence.new(size, [outcome], 0.0)).gradient
   expect gradient[1..].all(slope => (slope * F64(size)).is_near(-1.0, 1e-13))
+}
+
+test "a group that's merged is pulled as its members were" (seed: Int) {
+  var rng = random.new(seed)
+  logs = List.filled_by(6, _ => [-60.0, -1.5, 0.0, 0.7, 50.0][rng.below(5)])
+  outcomes = outcomes_of(Catalog.new(numbers_below(6)), random_contests(edit rng, 6, 8, 5))
+  evidence = Evidence.new(6, outcomes, each(0.0, 0.3))
+  groups: List<Size> = rng.sample([0, 0, 0, 1, 1, 2], 6).map(group => Size(group))
+  shifts = [0.4, -1.0, 2.0]
+  direction = [0.5, -2.0, 1.0]
+
+  apart = Derivatives.new(moved(logs, groups.map(group => shifts[group]), 1.0), evidence)
+  var gradient = [0.0; 3], pulls = [0.0; 3]
+  for item, pull in apart.curvature(0.0).times(groups.map(group => direction[group])) {
+    gradient[groups[item]] += apart.gradient[item]
+    pulls[groups[item]] += pull
+  }
+
+  merged = Derivatives.new(shifts.list(), evidence.merged(logs, groups))
+  for group, pull in merged.curvature(0.0).times(direction) {
+    expect merged.gradient[group].is_near(gradient[group], 1e-12)
+    expect pull.is_near(pulls[group], 1e-12)
+  }
+}
+
+test "wins that cancel don't hide the slightest pull on a merged group" {
+  // Items 1 and 2 are far above item 3, and their two extra wins make up for losing to it.
+  outcomes = [Outcome { ranking: [1, 2], unlisted: [] }, Outcome { ranking: [3], unlisted: [2] }]
+  evidence = Evidence.new(4, outcomes, 0.5).merged([0.0, -200.0, -200.0, -390.0], [0, 1, 1, 2])
+  here = Derivatives.new([0.0, 0.0, 0.0], evidence)
+  expected = F64(-190).exp() - 4.0 * F64(-200).exp()
+  expect here.gradient[1].is_near(expected, 1e-12 * expected)
+  expect here.curvature(0.0).times([1.0, 0.0, 0.0])[0].is_near(4.0 * F64(-200).exp(), 1e-98)
 }

@@ -8,7 +8,8 @@ import ../../contest { Outcome }
 import ../../problem { Problem }
 import ../curvature { moved }
 import ../maximize { Step }
-import ./derivatives { Derivatives, Evidence }
+import ./derivatives { Derivatives }
+import ./evidence { Evidence }
 import ./headroom { Headroom }
 
 // Hard inputs take about a hundred steps, so reaching this would mean that rounding has stalled it.
@@ -33,7 +34,7 @@ pub fn smoothed_logs(size: Size, outcomes: [Outcome], extra_wins: F64) -> List<F
 data Summit { logs: List<F64>, is_reached: Bool }
 
 fn climb(size: Size, outcomes: [Outcome], extra_wins: F64) -> Summit {
-  evidence = Evidence.new(outcomes, extra_wins)
+  evidence = Evidence.new(size, outcomes, extra_wins)
   headroom = Headroom.new(size, outcomes, evidence.extra_wins)
   var here = Derivatives.new(List.filled(size, 0.0), evidence), damping = 0.01
   for _ in 0..max_steps {

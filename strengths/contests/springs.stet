@@ -84,6 +84,7 @@ type Waiting {
 
 fn Waiting.add(edit self, spring: Spring) {
   Spring { from, to, stiffness } = spring
+  if from == to { return }  // It can't be stretched.
   (first, second) = if @turns[from] < @turns[to] { (from, to) } else { (to, from) }
   @neighbors[first].push(Neighbor { item: second, stiffness })
 }
