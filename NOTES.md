@@ -25,6 +25,7 @@ None.
 15. A fitted log strength is always finite.
 16. Smoothing valid contests always gives me finite strengths.
 17. If some order agrees with all my contests, my fitted reference does too, with a noise of 0.
+18. Unsmoothed strengths from contests are the likeliest ones, or I'm told that there are none to give.
 
 ## Other rules that a user would notice
 - A short list without a field is top-only. Probabilities are floats from the model's formula, and

@@ -59,11 +59,14 @@ fn fit_races(width: Size) {
 }
 
 // Each item defeats the next nine times in ten.
-fn fit_a_ladder() {
-  contests = List.filled_by(10 * (size - 1), at => {
+fn ladder(rungs: Size) -> List<Contest<Int>> {
+  List.filled_by(10 * (rungs - 1), at => {
     Contest { field: [at / 10, at / 10 + 1], ranking: [at / 10 + Int(at % 10 == 0)] }
   })
+}
 
+fn fit_a_ladder() {
+  contests = ladder(size)
   check_quickly("a ladder", () => {
     items = random.new(2).sample(numbers_below(size), size)
     :finite(model) = PlackettLuce.fit_to_contests(items, contests) else return false
@@ -77,6 +80,30 @@ fn fit_a_ladder() {
       contests,
       0.5,
     )
+  })
+}
+
+// Each newcomer loses twice to one item of a ladder, and beats one that's 30 to 200 rungs lower.
+fn place_many_newcomers() {
+  rungs = size / 2
+  var contests = ladder(rungs), rng = random.new(5)
+  rivals = List.filled_by(size - rungs, _ => {
+    upper = rng.below(rungs - 200)
+    (upper, upper + rng.between(30, 200))
+  })
+
+  for at, (upper, lower) in rivals {
+    contests += List.filled(2, Contest { field: [upper, rungs + at], ranking: [upper] })
+    contests.push(Contest { field: [rungs + at, lower], ranking: [rungs + at] })
+  }
+
+  check_quickly("many newcomers", () => {
+    :finite(model) = PlackettLuce.fit_to_contests(numbers_below(size), contests) else return false
+    logs = model.log_strengths().map(((_, log)) => log)
+    numbers_below(rivals.size).all(at => {
+      (upper, lower) = rivals[at]
+      logs[rungs + at].is_near((logs[upper] + logs[lower] - F64(2).ln()) / 2.0, 1e-6)
+    })
   })
 }
 
@@ -108,6 +135,7 @@ fn main() {
   fit_races(size)
   fit_races(12)
   fit_a_ladder()
+  place_many_newcomers()
   smooth_one_sided_races(10_000)
   smooth_one_sided_races(100_000)
   fit_a_reference()

@@ -8,6 +8,7 @@
 
 import math
 import ../curvature { conjugate_gradients, moved }
+import ./defeats
 import ./evidence { Entrant, Evidence }
 import ./springs { Network, Spring }
 
@@ -15,21 +16,26 @@ import ./springs { Network, Spring }
 // A last entrant is its own rival and has no rest, so nothing that's passed from pool to pool
 // reaches another contest.
 data Pool {
-  item: Size,
-  wins: F64,
+  item: u32,
+  rival: u32,
   share: F64,
   rest: F64,
-  rival: Size,
   lead: F64,  // The item's log strength less the rival's.
+  is_listed: Bool,
   is_last: Bool,
+}
+
+// How far a pool's mean moves from its strongest item, when its own item moves by 1.
+fn Pool.sway(self) -> F64 {
+  if @lead > 0.0 { -@rest } else { @share }
 }
 
 fn pools_of(logs: [F64], entrants: [Entrant]) -> List<Pool> {
   // The strength so far is kept as a multiple of the rival's, so it can't overflow or vanish.
-  var pools = List<Pool>(), rival = Size(0), rival_start = 0.0, multiple = Sum {}
+  var pools = List<Pool>(), rival = u32(0), rival_start = 0.0, multiple = Sum {}
   pools.reserve(entrants.size)
   for entrant in reverse entrants {
-    Entrant { item, head_start, wins, is_last } = entrant
+    Entrant { item, head_start, is_listed, is_last } = entrant
     if is_last { (rival, rival_start, multiple) = (item, head_start, Sum {}) }
     lead = (logs[item] - logs[rival]) + (head_start - rival_start)
     if lead > 0.0 { multiple = Sum { rounded: multiple.value() * (-lead).exp() } }
@@ -38,7 +44,16 @@ fn pools_of(logs: [F64], entrants: [Entrant]) -> List<Pool> {
     multiple.add(own)
 
     total = multiple.value()
-    pools.push(Pool { item, wins, share: own / total, rest: others / total, rival, lead, is_last })
+    pools.push(Pool {
+      item,
+      rival,
+      share: own / total,
+      rest: others / total,
+      lead,
+      is_listed,
+      is_last,
+    })
+
     if lead > 0.0 { (rival, rival_start) = (item, head_start) }
   }
 
@@ -67,6 +82,7 @@ fn Hub.new(logs: [F64], evidence: Evidence) -> Hub {
 pub type Derivatives {
   pub readonly logs: List<F64>,
   pub readonly gradient: List<F64>,
+  pub readonly tension: F64,           // About the total size of the pulls between items.
   pub readonly negligible_slope: F64,  // Rounding alone could give a Newton step this much.
   pools: List<Pool>,
   stiffnesses: List<F64>,
@@ -75,16 +91,17 @@ pub type Derivatives {
 
 // What an item won from its rivals less what they won from it, and the same for expected wins. The
 // wins are counted apart, so that where they cancel, the slightest chance still shows.
-data Account { wins: F64 = 0.0, extra_shares: Int = 0, expected: Sum = Sum {} }
+data Account {
+  wins: F64 = 0.0,
+  credits: Int = 0,  // How many members' extra wins it has.
+  expected: Sum = Sum {},
+}
 
 fn Account.surplus(self, extra_wins: F64) -> F64 {
-  shares = F64(@extra_shares)
-  extra = shares * extra_wins
+  extra = F64(@credits) * extra_wins
+  extra_error = F64(@credits).mul_add(extra_wins, -extra)
   var surplus = Sum { rounded: @wins }
-  for term in [extra, shares.mul_add(extra_wins, -extra), -@expected.rounded, -@expected.error] {
-    surplus.add(term)
-  }
-
+  for term in [extra, extra_error, -@expected.rounded, -@expected.error] { surplus.add(term) }
   surplus.value()
 }
 
@@ -98,7 +115,8 @@ pub fn Derivatives.new(take logs: List<F64>, evidence: Evidence) -> Derivatives 
   // `owed` is how many of the places so far were expected to go to the entrants that are left.
   var owed = Sum {}, tension = 0.0
   for at, pool in pools {
-    Pool { item, wins, share, rest, rival, lead, .. } = pool
+    Pool { item, rival, share, rest, lead, .. } = pool
+    wins = if pool.is_listed { evidence.weight } else { 0.0 }
     owed.add(wins)
     places = owed.value()
 
@@ -129,18 +147,24 @@ pub fn Derivatives.new(take logs: List<F64>, evidence: Evidence) -> Derivatives 
   for item, expected in hub.stiffnesses {
     if item == hub.strongest { continue }
     for (side, sign) in [(item, 1), (hub.strongest, -1)] {
-      accounts[side].extra_shares += sign * evidence.members[item].count
+      accounts[side].credits += sign * evidence.members[item].count
       accounts[side].expected.add(F64(sign) * expected)
     }
 
     tension += expected
   }
 
+  gradient = accounts.map(account => account.surplus(evidence.extra_wins))
+
+  // Wins that nothing balances yet are pulls too.
+  tension = max(tension, math.sum_of(gradient, slope => slope.abs()))
+
   // The larger the logs are, the more coarsely they're rounded.
-  coarseness = 1e-13 + 1e-15 * (logs.map(log => log.abs()).max() else 0.0)
+  coarseness = 1e-12 + 1e-15 * (logs.map(log => log.abs()).max() else 0.0)
   Derivatives {
-    gradient: accounts.map(account => account.surplus(evidence.extra_wins)),
+    gradient,
     logs,
+    tension,
     negligible_slope: tension * coarseness.powi(2),
     pools,
     stiffnesses,
@@ -157,6 +181,25 @@ pub fn Derivatives.stiffness_of_items(self) -> List<F64> {
   }
 
   totals
+}
+
+// Numbers the groups that are held together by springs this stiff, and returns each item's group.
+// The stiffest spring always counts, so there are fewer groups than items.
+pub fn Derivatives.groups(self, stiffness: F64) -> List<Size> {
+  var springs = List.filled_by(@hub.stiffnesses.size, item => {
+    Spring { from: item, to: @hub.strongest, stiffness: @hub.stiffnesses[item] }
+  })
+
+  for at, pool in @pools {
+    springs.push(Spring { from: pool.item, to: pool.rival, stiffness: @stiffnesses[at] })
+  }
+
+  springs.retain(spring => spring.from != spring.to)
+  least = min(stiffness, springs.map(spring => spring.stiffness).max() else stiffness)
+  links = springs
+    .filter(spring => spring.stiffness >= least)
+    .map(spring => (Int(spring.from), Int(spring.to)))
+  defeats.graph_of(@logs.size, links).connected_components().labels.map(group => Size(group))
 }
 
 // This is Knuth's two-sum. A math.ExactSum for each item would take 35 times the memory.
@@ -184,14 +227,13 @@ pub fn Derivatives.curvature(self, damping: F64) -> Curvature {
   var stiffnesses = copy @stiffnesses, below_favorite = 0.0
   for at, pool in @pools {
     if pool.is_last { continue }
-    if pool.wins > 0.0 { below_favorite = 0.0 }
+    if pool.is_listed { below_favorite = 0.0 }
     stiffnesses[at] += stiffening(damping, below_favorite + pool.lead.abs())
     below_favorite += max(pool.lead, 0.0)
   }
 
   var hub = copy @hub
   for item, edit stiffness in hub.stiffnesses { stiffness += stiffening(damping, @hub.gaps[item]) }
-
   Curvature { pools: @pools, stiffnesses, hub }
 }
 
@@ -218,19 +260,18 @@ fn Curvature.times(self, direction: [F64]) -> List<F64> {
   // `offset` is how much further the mean of the rest of a pool moves than its rival.
   var stretches = List.filled(@pools.size, 0.0), offset = 0.0
   for at, pool in reverse @pools {
-    stretch = (direction[pool.item] - direction[pool.rival]) - offset
-    offset = if pool.lead > 0.0 { -pool.rest * stretch } else { offset + pool.share * stretch }
-    stretches[at] = stretch
+    apart = direction[pool.item] - direction[pool.rival]
+    stretches[at] = apart - offset
+    offset = offset * pool.rest + apart * pool.sway()
   }
 
   // The pull on the rest of a pool is divided among its items by their shares.
   var pulls = List.filled(direction.size, 0.0), passed_on = 0.0
   for at, pool in @pools {
     pull = @stiffnesses[at] * stretches[at]
-    own = pull - passed_on * pool.share
+    force = pull - passed_on * pool.sway()
     passed_on = passed_on * pool.rest + pull
     if pool.item == pool.rival { continue }
-    force = if pool.lead > 0.0 { passed_on } else { own }
     pulls[pool.item] += force
     pulls[pool.rival] -= force
   }

@@ -5,12 +5,7 @@ import ../../contest { Outcome }
 import ../total { Total }
 
 // The entrants of all the contests are kept in one list, with each contest's listed ones first.
-pub data Entrant {
-  item: Size,
-  head_start: F64,
-  wins: F64,  // How many times its contest counts, or 0 if it isn't listed.
-  is_last: Bool,
-}
+pub data Entrant { head_start: F64, item: u32, is_listed: Bool, is_last: Bool }
 
 // The members that an item stands for, and the head start of their total strength.
 pub data Members { count: Size, head_start: F64 }
@@ -18,6 +13,7 @@ pub data Members { count: Size, head_start: F64 }
 pub type Evidence {
   pub readonly entrants: List<Entrant>,
   pub readonly members: List<Members>,
+  pub readonly weight: F64,      // How much a real win counts.
   pub readonly extra_wins: F64,  // For each member.
 }
 
@@ -27,20 +23,20 @@ pub fn Evidence.new(size: Size, outcomes: [Outcome], extra_wins: F64) -> Evidenc
   // The unit is a power of two, so that real and extra wins still cancel exactly.
   unit = F64(1).ldexp(max(extra_wins.frexp().1 - 1, 0))
   Evidence {
-    entrants: outcomes.flat_map(outcome => entrants_of(outcome, 1.0 / unit)),
+    entrants: outcomes.flat_map(entrants_of),
     members: List.filled(size, Members { count: 1, head_start: 0.0 }),
+    weight: 1.0 / unit,
     extra_wins: extra_wins / unit,
   }
 }
 
-// Returns the entrants of a contest that counts `weight` times.
-fn entrants_of(outcome: Outcome, weight: F64) -> List<Entrant> {
+fn entrants_of(outcome: Outcome) -> List<Entrant> {
   if outcome.ranking.is_empty() { return [] }
   field = outcome.field()
   List.filled_by(field.size, place => Entrant {
-    item: field[place],
+    item: u32(field[place]),
     head_start: 0.0,
-    wins: if place < outcome.ranking.size { weight } else { 0.0 },
+    is_listed: place < outcome.ranking.size,
     is_last: place == field.size - 1,
   })
 }
@@ -62,7 +58,7 @@ pub fn Evidence.merged(self, logs: [F64], groups: [Size]) -> Evidence {
   for entrant in @entrants {
     head_start = entrant.head_start + logs[entrant.item]
     group = groups[entrant.item]
-    entrants.push(Entrant { ..entrant, item: group, head_start })
+    entrants.push(Entrant { ..entrant, item: u32(group), head_start })
     if not entrant.is_last { continue }
     if entrants[start..].all(other => other.item == group) { entrants.truncate(start) }
     start = entrants.size
@@ -72,5 +68,5 @@ pub fn Evidence.merged(self, logs: [F64], groups: [Size]) -> Evidence {
     Members { count: counts[group], head_start: -totals[group].log_share(0.0) }
   })
 
-  Evidence { entrants, members, extra_wins: @extra_wins }
+  Evidence { entrants, members, weight: @weight, extra_wins: @extra_wins }
 }

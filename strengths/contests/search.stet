@@ -2,6 +2,10 @@
 //
 // ../maximize.stet relies on neighbors in strength having met. Here they may be far apart in the
 // graph of who met whom, so this follows that graph instead.
+//
+// One climb can't place a group that's only held by results at huge odds, since the rounding of the
+// closer results hides them. So after each climb, the items that are firmly held to each other
+// become one, and the next climb places those groups by just the results between them.
 
 import math
 import ../../contest { Outcome }
@@ -12,47 +16,75 @@ import ./derivatives { Derivatives }
 import ./evidence { Evidence }
 import ./headroom { Headroom }
 
-// Hard inputs take about a hundred steps, so reaching this would mean that rounding has stalled it.
+// Hard climbs take about a hundred steps, so one that reaches this has been stalled by rounding.
 const max_steps = 1000
 
 // Fewer extra wins would be lost in the rounding of the real ones, so they count as this many.
 const slightest_wins = 1e-9
 
+// A spring with this many times a climb's negligible slope as its stiffness has settled to within
+// about a millionth, so later climbs can treat it as rigid.
+const firmness = 1e12
+
+// Groups with less pull than this between them aren't placed. That's well past README.md's limit of
+// odds of 1e100 to 1, even for the slightest extra wins. Some limit is needed, since chances
+// underflow, and each factor of 10 takes a few more steps.
+const least_tension = 1e-120
+
 // The maximum has to be finite, so no group but the whole may be unbeaten.
 pub fn likeliest_logs(size: Size, outcomes: [Outcome]) -> List<F64> fails Problem {
-  summit = climb(size, outcomes, 0.0)
-  if not summit.is_reached { fail :not_converged }
-  summit.logs
+  placing = place(size, outcomes, 0.0)
+  if not placing.is_complete { fail :not_converged }
+  placing.logs
 }
 
 // Credits each item with some wins over everyone, which makes the maximum finite.
 pub fn smoothed_logs(size: Size, outcomes: [Outcome], extra_wins: F64) -> List<F64> {
-  climb(size, outcomes, max(extra_wins, slightest_wins)).logs
+  place(size, outcomes, max(extra_wins, slightest_wins)).logs
 }
 
-// If the top wasn't reached, these are the likeliest log strengths that were found.
-data Summit { logs: List<F64>, is_reached: Bool }
+// If some group couldn't be placed, these are the likeliest log strengths that were found.
+data Placing { logs: List<F64>, is_complete: Bool }
 
-fn climb(size: Size, outcomes: [Outcome], extra_wins: F64) -> Summit {
-  evidence = Evidence.new(size, outcomes, extra_wins)
-  headroom = Headroom.new(size, outcomes, evidence.extra_wins)
-  var here = Derivatives.new(List.filled(size, 0.0), evidence), damping = 0.01
+fn place(size: Size, outcomes: [Outcome], extra_wins: F64) -> Placing {
+  var evidence = Evidence.new(size, outcomes, extra_wins)
+  var headroom: Headroom? = Headroom.new(size, outcomes, evidence.extra_wins)
+  var logs = List.filled(size, 0.0), is_complete = true
+  var group_of = List.filled_by(size, item => Size(item))
+  while evidence.size() > 1 {
+    (top, has_settled) = climb(evidence, headroom)
+    for item, group in group_of { logs[item] += top.logs[group] }
+    if top.tension < least_tension { return Placing { logs, is_complete: false } }
+    is_complete = is_complete and has_settled
+
+    groups = top.groups(firmness * top.negligible_slope)
+    evidence = evidence.merged(top.logs, groups)
+    group_of = group_of.map(group => groups[group])
+    headroom = none
+  }
+
+  Placing { logs, is_complete }
+}
+
+// Returns where the search ended, and whether that's because no step could gain more. Only the
+// first climb has a headroom. The later ones start with wide gaps, and mostly widen them.
+fn climb(evidence: Evidence, headroom: Headroom?) -> (Derivatives, Bool) {
+  var here = Derivatives.new(List.filled(evidence.size(), 0.0), evidence)
+  var damping = 0.01 * min(here.tension, 1.0)
   for _ in 0..max_steps {
+    if here.tension < least_tension { break }
     damping = max(damping, here.negligible_slope)
     step = Step.new(here.gradient, here.curvature(damping).solve(here.gradient))
     if not step.spread.is_finite() { break }
     (next, scale) = advance(here, step, evidence, headroom)
 
     // A step that gains nothing only marks the top if it wasn't the damping that kept it short.
-    if max(step.slope, damping) <= here.negligible_slope {
-      return Summit { logs: next.logs, is_reached: true }
-    }
-
+    if max(step.slope, damping) <= here.negligible_slope { return (next, true) }
     damping = if scale == 1.0 { min(damping / 10.0, step.slope) } else { damping / scale }
-    here = next
+    here = if headroom is none and scale == 1.0 { extend(next, step, evidence) } else { next }
   }
 
-  Summit { logs: here.logs, is_reached: false }
+  (here, false)
 }
 
 // Halves the step until it's sure to gain, and returns where it ends and how much of it was taken.
@@ -62,11 +94,12 @@ fn advance(
   here: Derivatives,
   step: Step,
   evidence: Evidence,
-  headroom: Headroom,
+  headroom: Headroom?,
 ) -> (Derivatives, F64) {
   var scale = 1.0
   while not step.is_safe(scale) {
-    rises = headroom.limit(here, step.direction.map(rise => scale * rise))
+    planned = step.direction.map(rise => scale * rise)
+    rises = if headroom is some(room) { room.limit(here, planned) } else { planned }
     end = Derivatives.new(moved(here.logs, rises, 1.0), evidence)
     end_slope = math.dot(end.gradient, rises)
     if end_slope >= 0.0 { return (end, scale) }
@@ -76,4 +109,17 @@ fn advance(
   }
 
   (Derivatives.new(moved(here.logs, step.direction, scale), evidence), scale)
+}
+
+// Where a pull dies away exponentially, each Newton step only widens its gap by 1. So if much of
+// the slope is left after a step, this carries on uphill in longer and longer strides.
+fn extend(take end: Derivatives, step: Step, evidence: Evidence) -> Derivatives {
+  if step.spread < 0.5 or math.dot(end.gradient, step.direction) < step.slope / 4.0 { return end }
+  var here = end, stride = 1.0
+  loop {
+    next = Derivatives.new(moved(here.logs, step.direction, stride), evidence)
+    if not (math.dot(next.gradient, step.direction) > 0.0) { return here }
+    here = next
+    stride *= 2.0
+  }
 }
