@@ -60,4 +60,8 @@ None.
   list items in the order given.
 - With contests too, an extra win is a win over all the items. But unless every field has them all,
   fewer than 1e-9 count as 1e-9, so leads stop growing there.
+- Extra wins count as exactly the float that's given. So ten items' 0.1 are a little more than one
+  win, which can matter to a group that's held at huge odds.
+- A group that couldn't be placed is a failure, `:not_converged`, and not a third warning or a new
+  Problem, so programs that match on every case still compile.
 - Contests are checked in order, each one's field before its ranking, even if the ranking is empty.

@@ -105,7 +105,7 @@ Each fit has a twin, which judges each contest by the model narrowed to its fiel
 |-|-|
 | `Mallows.fit_noise_to_contests(reference, contests)` | The likeliest noise. |
 | `Mallows.fit_to_contests(items, contests)` | `:likeliest(model)`, or perhaps `:approximate(model)` if more than 16 items are listed. But if some order agrees with every contest, you always get such an order, as `:likeliest` with a noise of 0. |
-| `PlackettLuce.fit_to_contests(items, contests)` | `:never_compared(warning)` if the items fall into `parts` where nobody beat anybody in another part. Otherwise `:no_finite_estimate(warning)`, whose `winners` are the smallest group that no outsider beat, or `:finite(model)` if there's none. |
+| `PlackettLuce.fit_to_contests(items, contests)` | `:never_compared(warning)` if the items fall into `parts` where nobody beat anybody in another part. Otherwise `:no_finite_estimate(warning)`, whose `winners` are the smallest group that no outsider beat, or `:finite(model)` if there's none. It fails if a group couldn't be placed, as below. |
 | `PlackettLuce.fit_smoothed_to_contests(items, contests, extra_wins)` | Always finite strengths. An extra win is a win over all the items. |
 
 These can fail with a `BadContest` as well as a `Problem`. It's `:repeated_in_field`,
@@ -114,14 +114,21 @@ then the item's.
 
 Fitting strengths to 100,000 contests of 2 to 10 among 10,000 items takes 1 to 5 seconds, or up to
 about 40 if upsets are rare and there's little or no smoothing. Fitting the noise takes
-under a second, and so does fitting a reference to 10,000 such contests among 1,000 items.
+under a second, and so does fitting a reference to 10,000 such contests among 1,000 items. If just
+one order agrees with every contest, a million items take about a second. Otherwise the reference's
+time grows as `Mallows.fit`'s does.
 
-When some field lacks an item, there are three limits:
-- Extra wins below 0.000001 may cost some accuracy, and fewer than 1e-9 count as 1e-9.
-- If a group is held in place only by upsets at odds beyond about 1e20 to 1, floats can't tell its
-  likeliest level from those nearby, and you get one of them.
-- An `:approximate` reference can be far from the best if each item met only a few others, as on a
-  ladder. Strengths suit such results better.
+The odds between any two items under fitted strengths are within 0.1% of the likeliest, in whatever
+order you give the items. When some field lacks an item, there are three limits:
+- A group may be held in place only by results at odds beyond 1e100 to 1, whichever side won them.
+  Extra wins count as results here. Then `fit_to_contests` either places it correctly, or fails with
+  the Problem `:not_converged`, which says that a group couldn't be placed. Smoothing still gives
+  finite strengths, but may leave the group at any level where those results' odds are all that
+  long. So its odds against the other items can be off by any factor, even as to who's the favorite.
+  The odds among the other items are still right, and so are those within the group.
+- Fewer than 1e-9 extra wins count as 1e-9.
+- If no order agrees with every contest, an `:approximate` reference can be far from the best when
+  each item met only a few others, as on a ladder. Strengths suit such results better.
 
 ## What's proved
 Each proof is checked for items that are Ints or for Texts, and not for every type. Except where it
@@ -155,7 +162,8 @@ says so, the proofs don't rule out a panic or a call that never ends.
 **Fits**
 
 No fit, to rankings or to contests, is proved to be the likeliest, even one that's marked `:likeliest`.
-Nor is it proved that valid input gets fitted strengths and not a failure. Both are only tested.
+Nor is it proved that valid input gets fitted strengths and not a failure, except when smoothing
+contests. Both are only tested.
 
 - `Mallows.fit` and `fit_noise` accept all valid input, and nothing else. `fit`'s reference has each
   of the given items once, and its noise is the one that `fit_noise` gives for that reference.
@@ -170,6 +178,8 @@ Nor is it proved that valid input gets fitted strengths and not a failure. Both 
 - Both Mallows fits accept all valid input, and nothing else. A fitted reference has each of the given
   items once, and is marked `:likeliest` if there are at most 16.
 - Both strength fits refuse bad items or contests, and their models have the given items, in order.
+- `fit_smoothed_to_contests` accepts all valid input, and nothing else. That its log strengths are
+  finite is checked on every call.
 - `PlackettLuce.fit_to_contests` warns exactly if some group short of everyone never lost to an
   outsider, where missing a contest is neither a loss nor a win. Which warning it gives, and whom that
   names, is only tested.
@@ -201,11 +211,15 @@ The speed of the same search among contests is only tested, and so is that of an
   lists from a million items.
 - That the fits to contests are the likeliest, which includes that missing a contest doesn't count in
   the fitted numbers, and that full fields give the answers of their rankings alone.
+- That groups which are held at huge odds are placed correctly, with or without smoothing, on
+  generated ladders with newcomers, and what happens on either side of the limit.
+- That a fitted reference agrees with every contest whenever some order does, with a noise of 0, on
+  generated contests among up to 80 items and on a ladder of a million.
 - A contest warning's parts and winners, against trying every group of up to 6 items.
 - That narrowing a million items is cheap, that 100,000 contests are fitted promptly, and that a few
   contests of 100,000 items are smoothed promptly.
-- Which `Problem` or `BadContest` a refusal gives, and its words. No test reaches `:not_converged`,
-  since we know of no input that causes it.
+- Which `Problem` or `BadContest` a refusal gives, and its words. We know of no input that causes
+  `:not_converged`, except contests that are past the limit.
 
 ## What's checked at run time
 - That each random number is in range, on every draw.

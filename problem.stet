@@ -9,7 +9,7 @@ pub type Problem =
   | bad_ranking(Size, Problem)   // What's wrong with the observed ranking at this index.
   | no_rankings
   | bad_extra_wins(F64)
-  | not_converged
+  | not_converged  // A group couldn't be placed, as when only results at vast odds hold it.
 
 Problem is Shown {
   fn text(self) -> Text {
@@ -26,7 +26,8 @@ Problem is Shown {
       :bad_ranking(index, problem) => "in the ranking at index {index}, {problem}"
       :no_rankings => "fitting needs at least one ranking that isn't empty"
       :bad_extra_wins(wins) => "the extra wins must be finite and more than 0, but they're {wins}"
-      :not_converged => "the search for the likeliest strengths didn't settle"
+      :not_converged =>
+        "a group couldn't be placed, so the search for the likeliest strengths didn't settle"
     }
   }
 }

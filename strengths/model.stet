@@ -293,8 +293,9 @@ NeverCompared<Item: Key + Copy + Owned + Shown> is Shown {
   }
 }
 
-// Like `fit`, but each contest is judged by the model narrowed to its field. After either warning,
-// `fit_smoothed_to_contests` can still give a model.
+// Like `fit`, but each contest is judged by the model narrowed to its field. If a group is only
+// held in place by results at odds beyond 1e100 to 1, this may fail with `:not_converged`. After
+// that or either warning, `fit_smoothed_to_contests` can still give a model.
 pub fn PlackettLuce.fit_to_contests(items: [Item], contests: [Contest<Item>]) -> ContestFit<Item>
     fails Problem | BadContest {
   claim if succeeds { can_fit_contests(items, contests) }
@@ -382,7 +383,7 @@ pub fn PlackettLuce.fit_smoothed(
 
 // Like `fit_smoothed`, but each contest is judged by the model narrowed to its field. An extra win
 // is still a win over all the items. Unless every field has them all, fewer than 1e-9 count as
-// 1e-9.
+// 1e-9. A group that's only held at odds beyond 1e100 to 1 may be left at any such level.
 pub fn PlackettLuce.fit_smoothed_to_contests(
   items: [Item],
   contests: [Contest<Item>],

@@ -1,7 +1,7 @@
 // Strengths from results so one-sided that some players are only held in place at huge odds.
 
 import random
-import rankings { Contest, PlackettLuce }
+import rankings { Contest, PlackettLuce, Problem }
 import ./balance { expect_balanced }
 import ./helpers { game, numbers_below, steep_ladder }
 
@@ -56,6 +56,35 @@ test "a newcomer who beat the top and lost to the bottom is level with the middl
   size = each(61, 201)
   games = steep_ladder(size, 9, 1) + [game(size, 0), game(size - 1, size)]
   expect_chance(fitted(rising_or_falling(size + 1), games), size, size / 2, 0.5)
+}
+
+// The newcomers' games with the ladder are at odds of about 9^(size / 2) to 1, or 1e100 at a size
+// of 210.
+test "past odds of 1e100 to 1, a group is either placed or refused" {
+  size = each(209, 241, 271, 1001)
+  games = steep_ladder(size, 9, 1)
+    + [game(size, size + 1), game(size + 1, size), game(0, size), game(size + 1, size - 1)]
+  items = rising_or_falling(size + 2)
+  if size < 250 {
+    expect_chance(fitted(items, games), size, size / 2, 0.5)
+  } else {
+    expect PlackettLuce.fit_to_contests(items, games) fails Problem(problem)
+      and "{problem}".starts_with("a group couldn't be placed")
+  }
+}
+
+// The extra wins of the 64 newcomers just cancel their one loss to the ladder.
+test "past those odds, smoothing leaves a group where they're that long, and the rest is right" {
+  newcomers = numbers_below(64).map(at => 200 + at)
+  games = steep_ladder(200, 100, 0)
+    + [game(199, 200)]
+    + List.filled(2, Contest { field: newcomers, ranking: [200] })
+  model = PlackettLuce.fit_smoothed_to_contests(rising_or_falling(264), games, 1.0 / 64.0)
+  expect model.narrowed([199, 200]).probability([199]) < 1e-100
+  expect newcomers.all(newcomer => model.probability([newcomer]) < 1e-100)
+
+  expect_chance(model, 199, 198, (1.0 + 1.0 / 64.0) / 100.0)
+  expect_chance(model, 201, 200, 1.0 / 66.0)
 }
 
 data League { size: Size, group_size: Size, contests: List<Contest<Int>> }
