@@ -17,6 +17,12 @@ test "a reference is fitted to matches" {
   expect fit.model().noise.is_near(0.4, 1e-12)
 }
 
+test "a cycle of three games is fitted with the order given" {
+  fit = Mallows.fit_to_contests([0, 1, 2], [game(0, 1), game(1, 2), game(2, 0)])
+  expect fit is :likeliest(model) and model.reference() == [0, 1, 2]
+  expect fit.model().noise.is_near(0.5, 1e-12)
+}
+
 test "strong runners who seldom enter still lead the reference" {
   fit = Mallows.fit_to_contests(numbers_below(12).reversed(), races_that_the_strong_avoid())
   expect fit.model().reference() == numbers_below(12)

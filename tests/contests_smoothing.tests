@@ -2,8 +2,8 @@ import math
 import random
 import rankings { Contest, Mallows, PlackettLuce }
 import ./helpers {
-  Sketch, among, defeat, letters, matches, numbers_below, random_contests, rankings_from,
-  with_full_fields,
+  Sketch, among, defeat, game, letters, matches, numbers_below, random_contests, rankings_from,
+  steep_ladder, with_full_fields,
 }
 
 fn smoothed_logs(size: Size, contests: [Contest<Int>], extra_wins: F64) -> List<F64> {
@@ -56,6 +56,12 @@ test "an item that missed every contest keeps an even share" (seed: Int) {
     model = PlackettLuce.fit_smoothed_to_contests(numbers_below(8), contests, extra)
     expect model.probability([7]).is_near(1.0 / 8.0, 1e-9)
   }
+}
+
+test "smoothing can lift a player with few games above the only one who beat them" {
+  contests = steep_ladder(5, 10, 0) + [game(4, 5), game(5, 6)]
+  model = PlackettLuce.fit_smoothed_to_contests(numbers_below(7), contests, 0.5)
+  expect model.narrowed([4, 5]).probability([5]).is_near(0.896509, 5e-7)
 }
 
 test "every lead is the likeliest for smoothed contests" (seed: Int) {

@@ -2,7 +2,7 @@ import math
 import random
 import rankings { Contest, PlackettLuce }
 import ./helpers {
-  Sketch, among, defeat, ladder, letters, matches, numbers_below, races_that_the_strong_avoid,
+  Sketch, among, defeat, game, ladder, letters, matches, numbers_below, races_that_the_strong_avoid,
   random_contests, rankings_from, with_full_fields,
 }
 
@@ -41,11 +41,25 @@ test "strengths are fitted to matches" {
   expect_strengths(model, "cba", [0.1, 0.3, 0.6])
 }
 
+test "a cycle of three games gives equal strengths" {
+  fit = PlackettLuce.fit_to_contests([0, 1, 2], [game(0, 1), game(1, 2), game(2, 0)])
+  :finite(model) = fit else panic("nobody is unbeaten")
+  for (_, strength) in model.strengths() { expect strength.is_near(1.0 / 3.0, 1e-7) }
+}
+
 test "strong runners who seldom enter are still the strongest" {
   races = races_that_the_strong_avoid()
   logs = fitted_logs(12, races)
   expect logs.reversed().is_sorted()
   expect_likeliest(logs, races)
+}
+
+test "a player who never won is named in the warning's words" {
+  fit = PlackettLuce.fit_to_contests([0, 1, 2], [game(0, 1), game(1, 0), game(1, 2)])
+  :no_finite_estimate(warning) = fit else panic("2 never won")
+  expect warning.winners == [0, 1] and warning.others == [2]
+  expect "{warning}"
+    == "the strengths have no finite estimate, since no other item was ever ranked below [2]"
 }
 
 test "of equally small unbeaten groups, the winners have the earliest item" {

@@ -52,6 +52,21 @@ test "a narrowed model is the one built from the field's items" (seed: Int, size
     == logs.filter(((item, _)) => field.has(item))
 }
 
+test "a narrowed model can be narrowed again, but only within its own field" {
+  model = Mallows.new(numbers_below(5), 0.5).narrowed([4, 0, 2, 3])
+  pair = model.narrowed([4, 0])
+  expect pair.reference() == [0, 4]
+  expect pair.probability([4, 0]).is_near(1.0 / 3.0, 1e-15)
+  expect model.narrowed([0, 1]) fails problem
+    and "{problem}" == "the item at index 1 isn't one of the model's"
+}
+
+test "narrowing a tuned model keeps its noise, and not its mean number of swaps" {
+  model = Mallows.with_expected_swaps([0, 1, 2], 19.0 / 21.0).narrowed([2, 0])
+  expect model.noise.is_near(0.5, 1e-12)
+  expect model.expected_swaps().is_near(1.0 / 3.0, 1e-12)
+}
+
 test "an empty field always gives the empty ranking" {
   near = Mallows.new([1, 2], 0.5).narrowed([])
   expect near.draw(() => panic("no number is needed")) == [] and near.probability([]) == 1.0

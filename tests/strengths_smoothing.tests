@@ -87,3 +87,12 @@ test "every lead is the likeliest, however slight the smoothing" (seed: Int, exp
 test "leads that are near the rounding of a real win" {
   expect_likeliest_leads(9, [numbers_below(9), numbers_below(6)], each(1e-15, 1e-16, 1e-17))
 }
+
+test "a model is rebuilt exactly from its log strengths, but not from strengths that round to 0" {
+  model = PlackettLuce.fit_smoothed([0, 1, 2, 3], [[0, 1, 2, 3]], 1e-200)
+  upset = [0, 1, 3, 2]
+  chance = model.probability(upset)
+  expect chance.is_near(1e-200, 1e-207)
+  expect PlackettLuce.from_log_strengths(model.log_strengths()).probability(upset) == chance
+  expect PlackettLuce.new(model.strengths()).probability(upset).is_near(0.5, 1e-7)
+}
