@@ -11,6 +11,7 @@ import ../curvature { conjugate_gradients, moved }
 import ./defeats
 import ./evidence { Entrant, Evidence }
 import ./springs { Network, Spring }
+import ./sum { Sum }
 
 // A pool's strength divides into its item's `share` and the `rest`, whose strongest is the `rival`.
 // A last entrant is its own rival and has no rest, so nothing that's passed from pool to pool
@@ -32,13 +33,13 @@ fn Pool.sway(self) -> F64 {
 
 fn pools_of(logs: [F64], entrants: [Entrant]) -> List<Pool> {
   // The strength so far is kept as a multiple of the rival's, so it can't overflow or vanish.
-  var pools = List<Pool>(), rival = u32(0), rival_start = 0.0, multiple = Sum {}
+  var pools = List<Pool>(), rival = u32(0), rival_start = 0.0, multiple = Sum()
   pools.reserve(entrants.size)
   for entrant in reverse entrants {
     Entrant { item, head_start, is_listed, is_last } = entrant
-    if is_last { (rival, rival_start, multiple) = (item, head_start, Sum {}) }
+    if is_last { (rival, rival_start, multiple) = (item, head_start, Sum()) }
     lead = (logs[item] - logs[rival]) + (head_start - rival_start)
-    if lead > 0.0 { multiple = Sum { rounded: multiple.value() * (-lead).exp() } }
+    if lead > 0.0 { multiple = Sum(multiple.value() * (-lead).exp()) }
     own = if lead > 0.0 { 1.0 } else { lead.exp() }
     others = multiple.value()
     multiple.add(own)
@@ -94,13 +95,13 @@ pub type Derivatives {
 data Account {
   wins: F64 = 0.0,
   credits: Int = 0,  // How many members' extra wins it has.
-  expected: Sum = Sum {},
+  expected: Sum = Sum(),
 }
 
 fn Account.surplus(self, extra_wins: F64) -> F64 {
   extra = F64(@credits) * extra_wins
   extra_error = F64(@credits).mul_add(extra_wins, -extra)
-  var surplus = Sum { rounded: @wins }
+  var surplus = Sum(@wins)
   for term in [extra, extra_error, -@expected.rounded, -@expected.error] { surplus.add(term) }
   surplus.value()
 }
@@ -113,7 +114,7 @@ pub fn Derivatives.new(take logs: List<F64>, evidence: Evidence) -> Derivatives 
   var accounts = List.filled(logs.size, Account {}), stiffnesses = List.filled(pools.size, 0.0)
 
   // `owed` is how many of the places so far were expected to go to the entrants that are left.
-  var owed = Sum {}, tension = 0.0
+  var owed = Sum(), tension = 0.0
   for at, pool in pools {
     Pool { item, rival, share, rest, lead, .. } = pool
     wins = if pool.is_listed { evidence.weight } else { 0.0 }
@@ -122,20 +123,21 @@ pub fn Derivatives.new(take logs: List<F64>, evidence: Evidence) -> Derivatives 
 
     // Small shares are subtracted exactly, or the rounding of a whole long field would fall on its
     // strongest item. Subtracting a large one would lose what's left.
-    if share < 0.5 { owed.add(-places * share) } else { owed = Sum { rounded: places * rest } }
+    if share < 0.5 { owed.add(-places * share) } else { owed = Sum(places * rest) }
     owed.settle()
     stiffnesses[at] = owed.rounded * share
     if item == rival { continue }
 
     // The strongest of a pool has been handed the pulls of everyone above, and hands those on too.
+    // Their rounding error goes with them, or it would be left behind as a false pull.
     is_strongest = lead > 0.0
     expected = if is_strongest { -owed.rounded } else { places * share }
     for (side, sign) in [(item, 1.0), (rival, -1.0)] {
       edit account = accounts[side]
-      account.expected.add(sign * expected)
       if is_strongest {
-        account.expected.error -= sign * owed.error
+        account.expected.add_sum(owed, -sign)
       } else {
+        account.expected.add(sign * expected)
         account.wins += sign * wins
       }
     }
@@ -201,21 +203,6 @@ pub fn Derivatives.groups(self, stiffness: F64) -> List<Size> {
     .map(spring => (Int(spring.from), Int(spring.to)))
   defeats.graph_of(@logs.size, links).connected_components().labels.map(group => Size(group))
 }
-
-// This is Knuth's two-sum. A math.ExactSum for each item would take 35 times the memory.
-data Sum { rounded: F64 = 0.0, error: F64 = 0.0 }
-
-fn Sum.add(edit self, term: F64) {
-  rounded = @rounded + term
-  added = rounded - @rounded
-  @error += (@rounded - (rounded - added)) + (term - added)
-  @rounded = rounded
-}
-
-fn Sum.value(self) -> F64 { @rounded + @error }
-
-// Leaves only what a float can't hold in the error, so that a dwindling sum stays accurate.
-fn Sum.settle(edit self) { @add(replace(edit @error, 0.0)) }
 
 // The second derivatives, negated. There's a stiffness for each pool's spring.
 pub type Curvature { pools: [Pool], stiffnesses: List<F64>, hub: Hub }
