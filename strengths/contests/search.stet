@@ -10,10 +10,12 @@
 import math
 import ../../contest { Outcome }
 import ../../problem { Problem }
-import ../curvature { moved }
+import ../curvature as newton { moved }
 import ../maximize { Step }
+import ./curvature { Curvature }
 import ./derivatives { Derivatives }
 import ./evidence { Evidence }
+import ./grouping { firm_groups }
 import ./headroom { Headroom }
 
 // Hard climbs take about a hundred steps, so one that reaches this has been stalled by rounding.
@@ -21,10 +23,6 @@ const max_steps = 1000
 
 // Fewer extra wins would be lost in the rounding of the real ones, so they count as this many.
 const slightest_wins = 1e-9
-
-// A spring with this many times a climb's negligible slope as its stiffness has settled to within
-// about a millionth, so later climbs can treat it as rigid.
-const firmness = 1e12
 
 // Groups with less pull than this between them aren't placed. That's well past README.md's limit of
 // odds of 1e100 to 1, even for the slightest extra wins. Some limit is needed, since chances
@@ -57,7 +55,7 @@ fn place(size: Size, outcomes: [Outcome], extra_wins: F64) -> Placing {
     if top.tension < least_tension { return Placing { logs, is_complete: false } }
     is_complete = is_complete and has_settled
 
-    groups = top.groups(firmness * top.negligible_slope)
+    groups = firm_groups(top)
     evidence = evidence.merged(top.logs, groups)
     group_of = group_of.map(group => groups[group])
     headroom = none
@@ -74,7 +72,7 @@ fn climb(evidence: Evidence, headroom: Headroom?) -> (Derivatives, Bool) {
   for _ in 0..max_steps {
     if here.tension < least_tension { break }
     damping = max(damping, here.negligible_slope)
-    step = Step.new(here.gradient, here.curvature(damping).solve(here.gradient))
+    step = Step.new(here.gradient, Curvature.new(here, damping).solve(here.gradient))
     if not step.spread.is_finite() { break }
     (next, scale) = advance(here, step, evidence, headroom)
 
