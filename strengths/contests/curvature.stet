@@ -8,7 +8,7 @@ import ./pools { Pool }
 import ./rough_network { rough_network }
 
 // There's a stiffness for each pool's spring.
-pub type Curvature { pools: [Pool], stiffnesses: List<F64>, hub: Hub }
+pub type Curvature { pools: [Pool], stiffnesses: List<F64>, hub: Hub? }
 
 // A spring across a wide gap is so slack that Newton's method would leap far past where it
 // tightens. So each one is stiffened, by enough that closing its gap would cost about `damping`.
@@ -23,8 +23,8 @@ pub fn Curvature.new(here: Derivatives, damping: F64) -> Curvature {
   }
 
   var hub = copy here.hub
-  for item, edit stiffness in hub.stiffnesses {
-    stiffness += stiffening(damping, here.hub.gaps[item])
+  if edit hub is some(damped) {
+    for item, gap in damped.gaps { damped.stiffnesses[item] += stiffening(damping, gap) }
   }
 
   Curvature { pools: here.pools, stiffnesses, hub }
@@ -38,12 +38,7 @@ pub fn Curvature.solve(self, gradient: [F64]) -> List<F64> {
   moves = conjugate_gradients(gradient, direction => @times(direction), left => network.moves(left))
 
   // Moving everyone changes nothing, so the hub stays still, or else the last item.
-  drift = if @hub.stiffnesses.is_empty() {
-    moves[moves.size - 1]
-  } else {
-    moves[@hub.strongest] + @hub.offset(moves)
-  }
-
+  drift = @hub?.drift(moves) else moves[moves.size - 1]
   moves.map(move => move - drift)
 }
 
@@ -69,13 +64,6 @@ fn Curvature.times(self, direction: [F64]) -> List<F64> {
     pulls[pool.rival] -= force
   }
 
-  hub_offset = @hub.offset(direction)
-  for item, stiffness in @hub.stiffnesses {
-    if item == @hub.strongest { continue }
-    pull = stiffness * ((direction[item] - direction[@hub.strongest]) - hub_offset)
-    pulls[item] += pull
-    pulls[@hub.strongest] -= pull
-  }
-
+  if @hub is some(hub) { hub.add_pulls(direction, edit pulls) }
   pulls
 }

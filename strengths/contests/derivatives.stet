@@ -14,7 +14,7 @@ pub type Derivatives {
   pub readonly negligible_slope: F64,  // Rounding alone could give a Newton step this much.
   pub readonly pools: List<Pool>,
   pub readonly stiffnesses: List<F64>,  // One for each pool's spring.
-  pub readonly hub: Hub,
+  pub readonly hub: Hub?,
 }
 
 // What an item won from its rivals less what they won from it, and the same for expected wins. The
@@ -72,15 +72,17 @@ pub fn Derivatives.new(take logs: List<F64>, evidence: Evidence) -> Derivatives 
     tension += expected.abs()
   }
 
-  hub = Hub.new(logs, evidence)
-  for item, expected in hub.stiffnesses {
-    if item == hub.strongest { continue }
-    for (side, sign) in [(item, 1), (hub.strongest, -1)] {
-      accounts[side].credits += sign * evidence.members[item].count
-      accounts[side].expected.add(F64(sign) * expected)
-    }
+  hub = Hub.of(logs, evidence)
+  if hub is some(found) {
+    for item, expected in found.stiffnesses {
+      if item == found.strongest { continue }
+      for (side, sign) in [(item, 1), (found.strongest, -1)] {
+        accounts[side].credits += sign * evidence.members[item].count
+        accounts[side].expected.add(F64(sign) * expected)
+      }
 
-    tension += expected
+      tension += expected
+    }
   }
 
   gradient = accounts.map(account => account.surplus(evidence.extra_wins))

@@ -12,10 +12,7 @@ const firmness = 1e12
 // Numbers the groups that are held together by firm springs, and returns each item's group. The
 // stiffest spring always counts, so there are fewer groups than items.
 pub fn firm_groups(here: Derivatives) -> List<Size> {
-  var springs = List.filled_by(here.hub.stiffnesses.size, item => {
-    Spring { from: item, to: here.hub.strongest, stiffness: here.hub.stiffnesses[item] }
-  })
-
+  var springs = here.hub.map(hub => hub.springs_to(hub.strongest)) else []
   for at, pool in here.pools {
     springs.push(Spring { from: pool.item, to: pool.rival, stiffness: here.stiffnesses[at] })
   }

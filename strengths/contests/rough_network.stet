@@ -10,14 +10,10 @@ import ./springs { Network, Spring }
 // An item with under a tenth of the strength hardly moves the mean, and standing in for it would
 // pin that item down. So there a joint stands in, tied as firmly as the springs that it takes over
 // from.
-pub fn rough_network(size: Size, pools: [Pool], stiffnesses: [F64], hub: Hub) -> Network {
+pub fn rough_network(size: Size, pools: [Pool], stiffnesses: [F64], hub: Hub?) -> Network {
   // The hub is the first joint.
-  var springs = List.filled_by(hub.stiffnesses.size, item => {
-    Spring { from: item, to: size, stiffness: hub.stiffnesses[item] }
-  })
-
-  var joints = Size(Int(not springs.is_empty())), rival_share = 0.0
-  var stand_in = Size(0), share_stood_for = 0.0, stiffness_held = 0.0
+  var springs = hub?.springs_to(size) else [], joints = Size(Int(hub is not none))
+  var stand_in = Size(0), share_stood_for = 0.0, stiffness_held = 0.0, rival_share = 0.0
   for at, pool in reverse pools {
     if pool.is_last {
       (share_stood_for, rival_share) = (0.0, 1.0)
