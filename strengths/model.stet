@@ -4,12 +4,12 @@ import ../problem { Problem }
 import ../uniform
 import ./contests/defeats
 import ./contests/search
-import ./likelihood { Observation }
-import ./maximize
+import ./rankings/likelihood { Observation }
+import ./rankings/maximize
 import ./race { log_of_zero }
-import ./smoothing
+import ./rankings/smoothing
 import ./total { Total }
-import ./unbeaten
+import ./rankings/unbeaten
 
 // Rankings from a strength for each item. Each place goes to one of the items that are left, with a
 // chance in proportion to its strength. Only the ratios of the strengths matter. Items with a

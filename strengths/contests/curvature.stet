@@ -1,7 +1,7 @@
 // The second derivatives of some contests' log likelihood, negated. They're those of a spring from
 // each entrant to the mean of the rest of its pool, weighted by strength, and of the hub's springs.
 
-import ../curvature as newton { conjugate_gradients }
+import ../newton { conjugate_gradients }
 import ./derivatives { Derivatives }
 import ./hub { Hub }
 import ./pools { Pool }

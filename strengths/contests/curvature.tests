@@ -3,7 +3,7 @@ import random
 import ../../catalog { Catalog }
 import ../../contest { Contest, Outcome, outcomes_of }
 import ../../tests/helpers { numbers_below, random_contests }
-import ../curvature as newton { moved }
+import ../newton { moved }
 import ./evidence { Evidence }
 
 test "the gradient and the curvature agree with filling each place in turn" (seed: Int) {

@@ -1,7 +1,7 @@
 // Extra wins act as a spring from each item to a *hub*, which stands for the total strength.
 
 import math
-import ../curvature { moved }
+import ../newton { moved }
 import ./evidence { Evidence }
 import ./springs { Spring }
 

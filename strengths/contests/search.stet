@@ -1,7 +1,7 @@
 // Finds the log strengths that make some contests likeliest, by Newton's method with damping.
 //
-// ../maximize.stet relies on neighbors in strength having met. Here they may be far apart in the
-// graph of who met whom, so this follows that graph instead.
+// ../rankings/maximize.stet relies on neighbors in strength having met. Here they may be far apart
+// in the graph of who met whom, so this follows that graph instead.
 //
 // One climb can't place a group that's only held by results at huge odds, since the rounding of the
 // closer results hides them. So after each climb, the items that are firmly held to each other
@@ -10,8 +10,7 @@
 import math
 import ../../contest { Outcome }
 import ../../problem { Problem }
-import ../curvature as newton { moved }
-import ../maximize { Step }
+import ../newton { Step, moved }
 import ./curvature { Curvature }
 import ./derivatives { Derivatives }
 import ./evidence { Evidence }

@@ -5,10 +5,10 @@
 // tier is fitted alone, with one stand-in for all the items below it. That loses nothing, because
 // the likelihood is the product of the tiers' own.
 
-import ../problem { Problem }
+import ../../problem { Problem }
 import ./likelihood { Observation }
 import ./maximize
-import ./total { Total }
+import ../total { Total }
 import ./unbeaten
 
 // Fewer extra wins than this change nothing within a tier, and only widen its lead in proportion.

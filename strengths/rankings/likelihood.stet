@@ -6,7 +6,7 @@
 // as a *tail* of that order, less the few in it that are listed. The tail starts at the strongest
 // item that's left out, so that the subtraction can't cancel most of the digits.
 
-import ./total { Total }
+import ../total { Total }
 
 // A ranking that counts `weight` times.
 pub data Observation { ranking: List<Size>, weight: F64 }

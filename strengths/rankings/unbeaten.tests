@@ -1,4 +1,4 @@
-import ../tests/helpers { Sketch, numbers_below, rankings_from }
+import ../../tests/helpers { Sketch, numbers_below, rankings_from }
 
 expect smallest_group(3, [[1, 0, 2], [1, 2, 0]]) == [1]
 expect smallest_group(4, [[0, 1, 2, 3], [1, 0, 3, 2]]) == [0, 1]

@@ -3,6 +3,7 @@
 
 import math
 import ./likelihood { Likelihood }
+import ../newton { conjugate_gradients, moved }
 
 // For each win, this much curvature is added to every gap between neighbors in strength. Without
 // it, a gap that's almost flat would turn the rounding in the gradient into a huge step. Adding it
@@ -63,34 +64,6 @@ pub fn Curvature.solve(self, gradient: [F64]) -> List<F64> {
   conjugate_gradients(gradient, direction => @times(direction), residual => @guess(residual))
 }
 
-// Does that for any curvature, given a way to multiply by it and a way to guess a solution.
-pub fn conjugate_gradients(
-  gradient: [F64],
-  times: fn([F64]) -> List<F64>,
-  guess_for: fn([F64]) -> List<F64>,
-) -> List<F64> {
-  var direction = List.filled(gradient.size, 0.0), residual = copy gradient
-  var search = guess_for(residual), error = math.dot(residual, search)
-  small_error = error * 1e-6
-  for _ in 0..2 * gradient.size {
-    if error <= small_error { break }
-    curved = times(search)
-    along_search = math.dot(search, curved)
-
-    // If it's too flat to measure, the bounds behind the guess still make half of that safe.
-    if along_search <= 0.0 { return moved(direction, search, 0.5) }
-
-    direction = moved(direction, search, error / along_search)
-    residual = moved(residual, curved, -error / along_search)
-    guess = guess_for(residual)
-    next_error = math.dot(residual, guess)
-    search = moved(guess, search, next_error / error)
-    error = next_error
-  }
-
-  direction
-}
-
 // Guesses the solution, by moving each item and widening each gap as if that were the only change.
 // When rankings only swap neighbors, leaving out the gaps would take a pass for every item.
 // The weakest item stays still, or rounding could send the search along the flat direction in which
@@ -109,9 +82,4 @@ fn Curvature.guess(self, gradient: [F64]) -> List<F64> {
   }
 
   direction
-}
-
-// Returns start + scale × direction.
-pub fn moved(start: [F64], direction: [F64], scale: F64) -> List<F64> {
-  List.filled_by(start.size, at => start[at] + scale * direction[at])
 }

@@ -3,9 +3,10 @@
 // here.
 
 import math
-import ../problem { Problem }
-import ./curvature { Curvature, moved }
+import ../../problem { Problem }
+import ./curvature { Curvature }
 import ./likelihood { Likelihood, Observation }
+import ../newton { Step, moved }
 
 // The search ends once a step gains less log likelihood than this, for each place that's observed.
 // That's about a hundred times what rounding loses.
@@ -55,21 +56,6 @@ fn fixed_point_step(logs: [F64], observations: [Observation], wins: [F64]) -> Li
     logs[item] + (wins[item].ln() - max(expected[item], F64.smallest_normal()).ln())
   })
 }
-
-pub data Step {
-  direction: List<F64>,
-  slope: F64,   // How fast the log likelihood rises in that direction.
-  spread: F64,  // The most that it changes the difference between two log strengths.
-}
-
-pub fn Step.new(gradient: [F64], take direction: List<F64>) -> Step {
-  spread = (direction.max() else 0.0) - (direction.min() else 0.0)
-  Step { slope: math.dot(gradient, direction), spread, direction }
-}
-
-// The curvature changes by at most a factor of e^spread, so a step this short always gains. That
-// matters near the top, where rounding hides the gain.
-pub fn Step.is_safe(self, scale: F64) -> Bool { scale * @spread <= 1.0 }
 
 fn newton_step(likelihood: Likelihood, wins: [F64]) -> Step {
   expected = likelihood.expected_wins()

@@ -1,5 +1,5 @@
 import math
-import ../tests/helpers { Sketch, numbers_below, rankings_from }
+import ../../tests/helpers { Sketch, numbers_below, rankings_from }
 
 // Strengths that are close, and some so far apart that a sum would swallow the weaker.
 table Level  | log: F64 {
