@@ -2,7 +2,7 @@
 // any number of items.
 
 import ../contest { Outcome }
-import ../strengths/contests/defeats
+import ../defeats
 import ./consensus { is_order }
 
 pub data Agreement {

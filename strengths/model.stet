@@ -2,8 +2,8 @@ import ../catalog { Catalog, can_fit }
 import ../contest { BadContest, Contest, Outcome, can_fit_contests, outcomes_of }
 import ../problem { Problem }
 import ../uniform
-import ./contests/defeats
 import ./contests/search
+import ./contests/unbeaten as unbeaten_in_contests
 import ./rankings/likelihood { Observation }
 import ./rankings/maximize
 import ./race { log_of_zero }
@@ -306,7 +306,9 @@ pub fn PlackettLuce.fit_to_contests(items: [Item], contests: [Contest<Item>]) ->
   // It warns exactly if some group short of everyone never lost to an outsider.
   claim if can_fit_contests(items, contests) {
     every group: List<Item> {
-      if group.size > 0 and splits(group, items) and defeats.never_lost(group, contests) {
+      if group.size > 0
+          and splits(group, items)
+          and unbeaten_in_contests.never_lost(group, contests) {
         succeeds and result is not :finite(_)
       }
     }
@@ -314,14 +316,14 @@ pub fn PlackettLuce.fit_to_contests(items: [Item], contests: [Contest<Item>]) ->
 
   claim if succeeds and result is not :finite(_) {
     any group: List<Item> {
-      group.size > 0 and splits(group, items) and defeats.never_lost(group, contests)
+      group.size > 0 and splits(group, items) and unbeaten_in_contests.never_lost(group, contests)
     }
   }
 
   outcomes = outcomes_of(Catalog.new(items), contests)
-  if defeats.any_unbeaten(items.size, outcomes) is some(flags) {
+  if unbeaten_in_contests.any_unbeaten(items.size, outcomes) is some(flags) {
     spec group = range_list(0, items.size).filter(at => flags[at]).map(at => items[at])
-    proof defeats.naming_keeps_unbeaten(items, outcomes, flags, contests, group)
+    proof unbeaten_in_contests.naming_keeps_unbeaten(items, outcomes, flags, contests, group)
 
     // This is the group that a warning is claimed to have.
     prove 0 < group.size <= items.size and splits(group, items)
@@ -329,11 +331,13 @@ pub fn PlackettLuce.fit_to_contests(items: [Item], contests: [Contest<Item>]) ->
   }
 
   prove every group: List<Item> {
-    if group.size > 0 and splits(group, items) { not defeats.never_lost(group, contests) }
+    if group.size > 0 and splits(group, items) {
+      not unbeaten_in_contests.never_lost(group, contests)
+    }
   } by {
-    numbered = defeats.Flags { flags: items.map(item => group.has(item)) }
-    defeats.naming_keeps_unbeaten(items, outcomes, numbered.flags, contests, group)
-    prove defeats.splits(numbered.flags, items.size)
+    numbered = unbeaten_in_contests.Flags { flags: items.map(item => group.has(item)) }
+    unbeaten_in_contests.naming_keeps_unbeaten(items, outcomes, numbered.flags, contests, group)
+    prove unbeaten_in_contests.splits(numbered.flags, items.size)
   }
 
   logs = if has_only_full_fields(items.size, outcomes) {
@@ -347,13 +351,13 @@ pub fn PlackettLuce.fit_to_contests(items: [Item], contests: [Contest<Item>]) ->
 }
 
 fn warning_for<Item: Key + Copy + Owned>(items: [Item], outcomes: [Outcome]) -> ContestFit<Item> {
-  parts = defeats.parts(items.size, outcomes)
+  parts = unbeaten_in_contests.parts(items.size, outcomes)
   if parts.size > 1 {
     return :never_compared(NeverCompared { parts: parts.map(part => part.map(at => items[at])) })
   }
 
   var winners = List<Item>(), others = List<Item>()
-  for at, is_winner in defeats.smallest_unbeaten(items.size, outcomes) {
+  for at, is_winner in unbeaten_in_contests.smallest_unbeaten(items.size, outcomes) {
     if is_winner { winners.push(items[at]) } else { others.push(items[at]) }
   }
 

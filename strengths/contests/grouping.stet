@@ -1,7 +1,7 @@
 // Finds the items that a climb has settled against each other, so that the next can move them as
 // one.
 
-import ./defeats
+import ../../defeats
 import ./derivatives { Derivatives }
 import ./springs { Spring }
 

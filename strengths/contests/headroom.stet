@@ -7,8 +7,8 @@
 
 import math
 import ../../contest { Outcome }
+import ../../defeats
 import ../total { Total }
-import ./defeats
 import ./derivatives { Derivatives }
 
 // Any gap may close by this much, so a short enough step is never changed.
