@@ -48,7 +48,7 @@ fn smooth_rankings_that_agree() {
       check_quickly("{shape} with {extra_wins} extra wins", () => {
         logs = PlackettLuce.fit_smoothed(items, rankings, extra_wins).log_strengths()
 
-        // The last item's share of its real contests makes up for its extra wins.
+        // The last item's share of the real places makes up for its extra wins.
         var expected_wins = 0.0
         for ranking in rankings {
           var rivals = 0.0

@@ -24,20 +24,19 @@ test "items that are never listed get the same strength" {
 }
 
 // One place of a ranking, or an item's extra wins.
-data Contest { winner: Int, entrants: List<Int>, log_weight: F64 }
+data Place { winner: Int, entrants: List<Int>, log_weight: F64 }
 
-fn contests_of(size: Size, rankings: [List<Int>], extra_wins: F64) -> List<Contest> {
+fn places_of(size: Size, rankings: [List<Int>], extra_wins: F64) -> List<Place> {
   items = numbers_below(size)
-  var contests =
-    items.map(winner => Contest { winner, entrants: items, log_weight: extra_wins.ln() })
+  var places = items.map(winner => Place { winner, entrants: items, log_weight: extra_wins.ln() })
   for ranking in rankings {
-    for place, winner in ranking {
-      entrants = items.filter(item => not ranking[..place].has(item))
-      contests.push(Contest { winner, entrants, log_weight: 0.0 })
+    for at, winner in ranking {
+      entrants = items.filter(item => not ranking[..at].has(item))
+      places.push(Place { winner, entrants, log_weight: 0.0 })
     }
   }
 
-  contests
+  places
 }
 
 // The logarithm of the sum of the numbers that have these logarithms.
@@ -47,12 +46,12 @@ fn log_sum(logs: [F64]) -> F64 {
 }
 
 // The logarithm of how many of one side's wins the other side was expected to take.
-fn log_upsets(logs: [F64], contests: [Contest], is_on_side: fn(Int) -> Bool) -> F64 {
-  log_sum(contests.filter(contest => is_on_side(contest.winner)).map(contest => {
-    rivals = contest.entrants.filter(item => not is_on_side(item))
-    contest.log_weight
+fn log_upsets(logs: [F64], places: [Place], is_on_side: fn(Int) -> Bool) -> F64 {
+  log_sum(places.filter(place => is_on_side(place.winner)).map(place => {
+    rivals = place.entrants.filter(item => not is_on_side(item))
+    place.log_weight
       + log_sum(rivals.map(item => logs[item]))
-      - log_sum(contest.entrants.map(item => logs[item]))
+      - log_sum(place.entrants.map(item => logs[item]))
   }))
 }
 
@@ -62,10 +61,10 @@ fn expect_likeliest_leads(size: Size, rankings: [List<Int>], extra: F64) {
   model = PlackettLuce.fit_smoothed(numbers_below(size), rankings, extra)
   logs = model.log_strengths().map(((_, log)) => log)
   order = numbers_below(size).sorted_by(item => -logs[item])
-  contests = contests_of(size, rankings, extra)
+  places = places_of(size, rankings, extra)
   for cut in 1..size {
-    expect log_upsets(logs, contests, item => order[..cut].has(item))
-      .is_near(log_upsets(logs, contests, item => order[cut..].has(item)), 1e-7)
+    expect log_upsets(logs, places, item => order[..cut].has(item))
+      .is_near(log_upsets(logs, places, item => order[cut..].has(item)), 1e-7)
   }
 }
 

@@ -1,5 +1,5 @@
 // The likelihood of some rankings at one guess of the strengths, and what Newton's method needs of
-// its derivatives. Each place of a ranking is a contest among the items that aren't above it.
+// its derivatives. Each place of a ranking goes to one of the items that aren't above it.
 //
 // The work is in proportion to the items that the rankings list, however many they leave out. To
 // manage that, the items are sorted by strength, and the ones that a ranking leaves out are taken
@@ -19,14 +19,15 @@ data Place {
   share_of_tail: F64,  // This is 0 unless the item is in its ranking's tail.
 }
 
-data Contests {
+// An observation, with how the strength divides at each of its places.
+data WeighedRanking {
   places: List<Place>,
   weight: F64,
   tail: Size,     // Where the tail starts among the sorted items.
   left_out: F64,  // The share of the tail's strength that isn't listed.
 }
 
-pub type Likelihood { pub readonly log: F64, tails: List<Split>, rankings: List<Contests> }
+pub type Likelihood { pub readonly log: F64, tails: List<Split>, rankings: List<WeighedRanking> }
 
 pub fn Likelihood.new(logs: [F64], observations: [Observation]) -> Likelihood {
   order = List.filled_by(logs.size, item => Size(item)).sorted_by(item => -logs[item])
@@ -40,7 +41,7 @@ pub fn Likelihood.new(logs: [F64], observations: [Observation]) -> Likelihood {
 
   tails.reverse()
 
-  var log = 0.0, rankings = List<Contests>(), is_listed = List.filled(logs.size, false)
+  var log = 0.0, rankings = List<WeighedRanking>(), is_listed = List.filled(logs.size, false)
   for observation in observations {
     for item in observation.ranking { is_listed[item] = true }
     tail = order.find_where(item => not is_listed[item]) else order.size
@@ -61,7 +62,7 @@ pub fn Likelihood.new(logs: [F64], observations: [Observation]) -> Likelihood {
     }
 
     places.reverse()
-    rankings.push(Contests { places, weight: observation.weight, tail, left_out })
+    rankings.push(WeighedRanking { places, weight: observation.weight, tail, left_out })
   }
 
   Likelihood { log, tails, rankings }
@@ -78,13 +79,13 @@ fn join_pool(edit pool: Total, item: Size, log_strength: F64) -> Split {
 
 pub fn Likelihood.strongest_first(self) -> List<Size> { @tails.map(split => split.item) }
 
-// Returns how many contests each item is expected to win.
+// Returns how many places each item is expected to win.
 pub fn Likelihood.expected_wins(self) -> List<F64> {
   @expected_payouts(List.filled(@tails.size, 1.0))
 }
 
-// Returns each item's expected winnings, if each contest pays the mean of its entrants' `values`,
-// weighted by their chances. That's the sum of p pᵀ values, where p is a contest's chances.
+// Returns each item's expected winnings, if each place pays the mean of its candidates' `values`,
+// weighted by their chances. That's the sum of p pᵀ values, where p is a place's chances.
 pub fn Likelihood.expected_payouts(self, values: [F64]) -> List<F64> {
   var tail_means = List.filled(@tails.size + 1, 0.0)
   for rank, split in reverse @tails {
@@ -93,28 +94,28 @@ pub fn Likelihood.expected_payouts(self, values: [F64]) -> List<F64> {
 
   var payouts = List.filled(@tails.size, 0.0), owed_to_tails = List.filled(@tails.size + 1, 0.0)
   var means = List.filled(@tails.size, 0.0)
-  for contests in @rankings {
+  for ranking in @rankings {
     // The means are built up from the items that are left out.
-    var mean = tail_means[contests.tail]
-    for place in contests.places { mean -= place.share_of_tail * values[place.split.item] }
-    mean /= contests.left_out
-    for at, place in reverse contests.places {
+    var mean = tail_means[ranking.tail]
+    for place in ranking.places { mean -= place.share_of_tail * values[place.split.item] }
+    mean /= ranking.left_out
+    for at, place in reverse ranking.places {
       mean = place.split.share * values[place.split.item] + place.split.rest * mean
       means[at] = mean
     }
 
     // The payments are passed down from the top, and each item keeps its share.
     var owed = 0.0
-    for at, place in contests.places {
-      owed += contests.weight * means[at]
+    for at, place in ranking.places {
+      owed += ranking.weight * means[at]
       payouts[place.split.item] += owed * place.split.share
       owed *= place.split.rest
     }
 
     // The whole tail is paid at the same rate, so its listed items hand theirs back.
-    owed /= contests.left_out
-    owed_to_tails[contests.tail] += owed
-    for place in contests.places { payouts[place.split.item] -= owed * place.share_of_tail }
+    owed /= ranking.left_out
+    owed_to_tails[ranking.tail] += owed
+    for place in ranking.places { payouts[place.split.item] -= owed * place.share_of_tail }
   }
 
   var owed = 0.0

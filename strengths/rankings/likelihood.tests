@@ -10,7 +10,11 @@ table Level  | log: F64 {
   dominant   | 50.0
 }
 
-test "it agrees with holding each contest" (levels: [Level; 5], first: Sketch, rest: [Sketch; 3]) {
+test "it agrees with filling each place in turn" (
+  levels: [Level; 5],
+  first: Sketch,
+  rest: [Sketch; 3],
+) {
   logs = levels.map(level => level.log)
   values = [0.5, -2.0, 1.0, 3.0, 0.0]
   rankings = rankings_from(5, first, rest)
