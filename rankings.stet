@@ -15,15 +15,16 @@ import ./mallows/model as mallows
 import ./mallows/noise
 import ./problem
 import ./strengths/model as strengths
+import ./strengths/warnings
 
 pub type Mallows<Item: Key + Copy + Owned> = mallows.Mallows<Item>
 pub type MallowsFit<Item: Key + Copy + Owned> = mallows.MallowsFit<Item>
 pub type Noise = noise.Noise
 pub type PlackettLuce<Item: Key + Copy + Owned> = strengths.PlackettLuce<Item>
 pub type StrengthFit<Item: Key + Copy + Owned> = strengths.StrengthFit<Item>
-pub type Unbeaten<Item: Key + Copy + Owned> = strengths.Unbeaten<Item>
+pub type Unbeaten<Item: Key + Copy + Owned> = warnings.Unbeaten<Item>
 pub type Problem = problem.Problem
 pub type Contest<Item: Key + Copy + Owned> = contest.Contest<Item>
 pub type BadContest = contest.BadContest
 pub type ContestFit<Item: Key + Copy + Owned> = strengths.ContestFit<Item>
-pub type NeverCompared<Item: Key + Copy + Owned> = strengths.NeverCompared<Item>
+pub type NeverCompared<Item: Key + Copy + Owned> = warnings.NeverCompared<Item>
