@@ -59,14 +59,7 @@ pub fn PlackettLuce.fit_to_contests(items: [Item], contests: [Contest<Item>]) ->
     prove unbeaten_in_contests.splits(numbered.flags, items.size)
   }
 
-  logs = if has_only_full_fields(items.size, outcomes) {
-    observations = outcomes.map(outcome => Observation { ranking: outcome.ranking, weight: 1.0 })
-    maximize.likeliest_logs(items.size, observations)
-  } else {
-    search.likeliest_logs(items.size, outcomes)
-  }
-
-  :finite(from_fitted(items, logs))
+  :finite(from_fitted(items, logs_for_contests(items.size, outcomes, none)))
 }
 
 fn warning_for<Item: Key + Copy + Owned>(items: [Item], outcomes: [Outcome]) -> ContestFit<Item> {
@@ -83,11 +76,6 @@ fn warning_for<Item: Key + Copy + Owned>(items: [Item], outcomes: [Outcome]) -> 
   :no_finite_estimate(Unbeaten { winners, others })
 }
 
-// Such contests are fitted as plain rankings, so that they get the very same log strengths.
-fn has_only_full_fields(size: Size, outcomes: [Outcome]) -> Bool {
-  outcomes.all(outcome => outcome.ranking.is_empty() or outcome.field_size() == size)
-}
-
 // Like `fit_smoothed`, but each contest is judged by the model narrowed to its field. An extra win
 // is still a win over all the items. Unless every field has them all, fewer than 1e-9 count as
 // 1e-9. A group that's only held at odds beyond 1e100 to 1 may be left at any such level.
@@ -102,16 +90,21 @@ pub fn PlackettLuce.fit_smoothed_to_contests(
 
   check_extra_wins(extra_wins)
   outcomes = outcomes_of(Catalog.new(items), contests)
-  logs = if has_only_full_fields(items.size, outcomes) {
-    rankings = outcomes.map(outcome => outcome.ranking)
+  from_fitted(items, logs_for_contests(items.size, outcomes, extra_wins))
+}
 
-    // No input is known to stall this search, but the other one can't fail.
-    smoothing.likeliest_logs(items.size, rankings, extra_wins) catch _ {
-      search.smoothed_logs(items.size, outcomes, extra_wins)
-    }
-  } else {
-    search.smoothed_logs(items.size, outcomes, extra_wins)
+// Contests with full fields are fitted as plain rankings, to get the very same log strengths.
+fn logs_for_contests(size: Size, outcomes: [Outcome], extra_wins: F64?) -> List<F64> fails Problem {
+  proved require unbeaten.are_rankings(size, outcomes.map(outcome => outcome.ranking))
+
+  if outcomes.any(outcome => not outcome.ranking.is_empty() and outcome.field_size() < size) {
+    return search.likeliest_logs(size, outcomes, extra_wins)
   }
 
-  from_fitted(items, logs)
+  logs_for_rankings(size, outcomes.map(outcome => outcome.ranking), extra_wins) catch problem {
+    // No input is known to stall that search. But smoothing contests mustn't fail, and with extra
+    // wins the other search can't.
+    if extra_wins is none { fail problem }
+    search.likeliest_logs(size, outcomes, extra_wins)
+  }
 }

@@ -28,16 +28,14 @@ const slightest_wins = 1e-9
 // underflow, and each factor of 10 takes a few more steps.
 const least_tension = 1e-120
 
-// The maximum has to be finite, so no group but the whole may be unbeaten.
-pub fn likeliest_logs(size: Size, outcomes: [Outcome]) -> List<F64> fails Problem {
+// Extra wins are each item's wins over everyone, and make the maximum finite. Without them, no
+// group but the whole may be unbeaten, and this fails if a group couldn't be placed.
+pub fn likeliest_logs(size: Size, outcomes: [Outcome], extra_wins: F64?) -> List<F64>
+    fails Problem {
+  if extra_wins is some(wins) { return place(size, outcomes, max(wins, slightest_wins)).logs }
   placing = place(size, outcomes, 0.0)
   if not placing.is_complete { fail :not_converged }
   placing.logs
-}
-
-// Credits each item with some wins over everyone, which makes the maximum finite.
-pub fn smoothed_logs(size: Size, outcomes: [Outcome], extra_wins: F64) -> List<F64> {
-  place(size, outcomes, max(extra_wins, slightest_wins)).logs
 }
 
 // If some group couldn't be placed, these are the likeliest log strengths that were found.

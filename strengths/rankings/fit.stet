@@ -78,8 +78,7 @@ pub fn PlackettLuce.fit(items: [Item], rankings: [List<Item>]) -> StrengthFit<It
     })
   }
 
-  observations = observed.map(ranking => Observation { ranking, weight: 1.0 })
-  :finite(from_fitted(items, maximize.likeliest_logs(items.size, observations)))
+  :finite(from_fitted(items, logs_for_rankings(items.size, observed, none)))
 }
 
 // Fits strengths that are always finite, by crediting every item with some `extra_wins`, as if that
@@ -95,5 +94,16 @@ pub fn PlackettLuce.fit_smoothed(
 
   check_extra_wins(extra_wins)
   observed = Catalog.new(items).observations(rankings)
-  from_fitted(items, smoothing.likeliest_logs(items.size, observed, extra_wins))
+  from_fitted(items, logs_for_rankings(items.size, observed, extra_wins))
+}
+
+// Without extra wins, no group but the whole may be unbeaten.
+fn logs_for_rankings(size: Size, take rankings: List<List<Size>>, extra_wins: F64?) -> List<F64>
+    fails Problem {
+  proved require unbeaten.are_rankings(size, rankings)
+
+  if extra_wins is some(wins) { return smoothing.likeliest_logs(size, rankings, wins) }
+  var observations = List<Observation>()
+  for ranking in take rankings { observations.push(Observation { ranking, weight: 1.0 }) }
+  maximize.likeliest_logs(size, observations)
 }
