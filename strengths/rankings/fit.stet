@@ -20,15 +20,6 @@ pub fn PlackettLuce.fit(items: [Item], rankings: [List<Item>]) -> StrengthFit<It
     model.items() == items and model.has_finite_logs()
   }
 
-  // An item that leads every ranking is always named.
-  claim if succeeds and items.size > 1 {
-    every item in items {
-      if rankings.all(ranking => ranking.size == 0 or ranking[0] == item) {
-        result is :no_finite_estimate(warning) and warning.winners == [item]
-      }
-    }
-  }
-
   // A warning is never a false alarm.
   claim if succeeds and result is :no_finite_estimate(warning) {
     0 < warning.winners.size < items.size

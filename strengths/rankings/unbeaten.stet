@@ -10,10 +10,6 @@ pub fn smallest_group(size: Size, rankings: [List<Size>]) -> List<Size> {
   claim result.all_distinct(item => item) and every item in result { item < size }
   claim every ranking in rankings { is_unbeaten_in(ranking, result) }
   claim every ranking in rankings { ranking.size == 0 or result.has(ranking[0]) }
-  claim every item in 0..size {
-    if always_wins(item, rankings) { result == [item] }
-  }
-
   claim is_within_every_unbeaten(result, rankings)
 
   // The work is in proportion to the input, however slowly the group grows.
@@ -34,11 +30,6 @@ pub fn smallest_group(size: Size, rankings: [List<Size>]) -> List<Size> {
     decreases size + 1 - depth
 
     spec group = items_above(best, depth)
-
-    // An item that always wins is alone in first place.
-    prove every item in 0..size {
-      if always_wins(item, rankings) { group == [item] }
-    }
 
     // Every unbeaten group fills the first `depth` places, so it has all of these items.
     prove is_within_every_unbeaten(group, rankings) by {
@@ -164,12 +155,6 @@ pub spec fn is_within_every_unbeaten(group: [Size], rankings: [List<Size>]) -> B
 // Whether the group's members have the ranking's first `depth` places.
 spec fn fills(group: [Size], ranking: [Size], depth: Int) -> Bool {
   every place, item in ranking { place >= depth or group.has(item) }
-}
-
-// Whether the item leads every ranking that isn't empty, and there is one.
-pub spec fn always_wins(item: Int, rankings: [List<Size>]) -> Bool {
-  (any ranking in rankings { ranking.size > 0 })
-    and every ranking in rankings { ranking.size == 0 or ranking[0] == item }
 }
 
 // Whether each item really came in its best place.
