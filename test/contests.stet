@@ -3,8 +3,12 @@
 import random
 import rankings { BadContest, Contest, Mallows, PlackettLuce, Problem }
 import tasks
+import ../tests/likeliest { items_are_balanced, logs_of }
 
 const size = 10_000
+
+// Log strengths in the thousands are rounded more coarsely than those in the small tests.
+const wins_tolerance = 1e-8
 
 fn check_quickly(what: Str, holds: fn() -> Bool fails Problem | BadContest) {
   limits = tasks.Limits { cpu: :total(40s) }
@@ -22,20 +26,6 @@ fn fields(items: [Int], width: Size, edit rng: random.Rng) -> List<List<Int>> {
   })
 }
 
-// At the maximum, each item is expected to win as many places as it did.
-fn is_likeliest(model: PlackettLuce<Int>, contests: [Contest<Int>], extra_wins: F64) -> Bool {
-  var surplus = model.strengths().map(((_, share)) => extra_wins * (1.0 - F64(size) * share))
-  for contest in contests {
-    for place, winner in contest.ranking {
-      surplus[winner] += 1.0
-      left = contest.field.filter(item => not contest.ranking[..place].has(item))
-      for (item, share) in model.narrowed(left).strengths() { surplus[item] -= share }
-    }
-  }
-
-  surplus.all(amount => amount.abs() < 1e-8)
-}
-
 fn fit_races(width: Size) {
   var rng = random.new(1)
   items = numbers_below(size)
@@ -50,11 +40,12 @@ fn fit_races(width: Size) {
 
   check_quickly("the strengths of races within {width}", () => {
     PlackettLuce.fit_to_contests(items, contests) is :finite(model)
-      and is_likeliest(model, contests, 0.0)
+      and items_are_balanced(model, contests, tolerance: wins_tolerance)
   })
 
   check_quickly("the smoothed strengths of races within {width}", () => {
-    is_likeliest(PlackettLuce.fit_smoothed_to_contests(items, contests, 0.5), contests, 0.5)
+    model = PlackettLuce.fit_smoothed_to_contests(items, contests, 0.5)
+    items_are_balanced(model, contests, 0.5, wins_tolerance)
   })
 }
 
@@ -70,16 +61,13 @@ fn fit_a_ladder() {
   check_quickly("a ladder", () => {
     items = random.new(2).sample(numbers_below(size), size)
     :finite(model) = PlackettLuce.fit_to_contests(items, contests) else return false
-    logs = model.log_strengths().sorted_by(((item, _)) => item)
-    numbers_below(size - 1).all(at => (logs[at].1 - logs[at + 1].1).is_near(F64(9).ln(), 1e-7))
+    logs = logs_of(model)
+    numbers_below(size - 1).all(at => (logs[at] - logs[at + 1]).is_near(F64(9).ln(), 1e-7))
   })
 
   check_quickly("a smoothed ladder whose items are in order", () => {
-    is_likeliest(
-      PlackettLuce.fit_smoothed_to_contests(numbers_below(size), contests, 0.5),
-      contests,
-      0.5,
-    )
+    model = PlackettLuce.fit_smoothed_to_contests(numbers_below(size), contests, 0.5)
+    items_are_balanced(model, contests, 0.5, wins_tolerance)
   })
 }
 
@@ -99,7 +87,7 @@ fn place_many_newcomers() {
 
   check_quickly("many newcomers", () => {
     :finite(model) = PlackettLuce.fit_to_contests(numbers_below(size), contests) else return false
-    logs = model.log_strengths().map(((_, log)) => log)
+    logs = logs_of(model)
     numbers_below(rivals.size).all(at => {
       (upper, lower) = rivals[at]
       logs[rungs + at].is_near((logs[upper] + logs[lower] - F64(2).ln()) / 2.0, 1e-6)
@@ -116,7 +104,8 @@ fn smooth_one_sided_races(count: Size) {
   })
 
   check_quickly("{count} one-sided races", () => {
-    is_likeliest(PlackettLuce.fit_smoothed_to_contests(items, contests, 1e-6), contests, 1e-6)
+    model = PlackettLuce.fit_smoothed_to_contests(items, contests, 1e-6)
+    items_are_balanced(model, contests, 1e-6, wins_tolerance)
   })
 }
 

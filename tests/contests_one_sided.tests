@@ -2,8 +2,8 @@
 
 import random
 import rankings { Contest, PlackettLuce, Problem }
-import ./balance { expect_balanced }
 import ./helpers { game, numbers_below, steep_ladder }
+import ./likeliest { groups_are_balanced }
 
 fn rising_or_falling(size: Size) -> List<Int> {
   each(numbers_below(size), numbers_below(size).reversed())
@@ -119,15 +119,11 @@ fn random_league(edit rng: random.Rng, can_be_unbeaten: Bool) -> League {
   League { size, group_size, contests }
 }
 
-fn logs_by_number(model: PlackettLuce<Int>) -> List<F64> {
-  model.log_strengths().sorted_by(((item, _)) => item).map(((_, log)) => log)
-}
-
 test "every group is at its likeliest level, however long the odds that hold it" (seed: Int) {
   var rng = random.new(seed)
   League { size, contests, .. } = random_league(edit rng, can_be_unbeaten: false)
   model = fitted(rng.sample(numbers_below(size), size), contests)
-  expect_balanced(logs_by_number(model), contests, 0.0)
+  expect groups_are_balanced(model, contests)
 }
 
 // The hardest case is extra wins that just cancel a group's loss, so that nothing else pulls on it.
@@ -137,6 +133,6 @@ test "smoothing puts every group at its likeliest level too" (seed: Int) {
   items = rng.sample(numbers_below(size), size)
   for extra_wins in [1.0 / F64(group_size), [1e-9, 0.1, 0.5, 3.0][rng.below(4)]] {
     model = PlackettLuce.fit_smoothed_to_contests(items, contests, extra_wins)
-    expect_balanced(logs_by_number(model), contests, extra_wins)
+    expect groups_are_balanced(model, contests, extra_wins)
   }
 }

@@ -1,43 +1,13 @@
-import math
 import random
 import rankings { Contest, Mallows, PlackettLuce }
 import ./helpers {
   Sketch, among, defeat, game, letters, matches, numbers_below, random_contests, rankings_from,
   steep_ladder, with_full_fields,
 }
+import ./likeliest { leads_are_balanced, logs_of }
 
-fn smoothed_logs(size: Size, contests: [Contest<Int>], extra_wins: F64) -> List<F64> {
-  model = PlackettLuce.fit_smoothed_to_contests(numbers_below(size), contests, extra_wins)
-  model.log_strengths().map(((_, log)) => log)
-}
-
-// How many of the places that one side won were expected to go to the other.
-fn upsets(logs: [F64], contests: [Contest<Int>], side: [Int]) -> F64 {
-  var total = 0.0
-  for contest in contests {
-    for place, winner in contest.ranking {
-      if not side.has(winner) { continue }
-      left = contest.field.filter(item => not contest.ranking[..place].has(item))
-      for item in left.filter(item => not side.has(item)) {
-        total += 1.0 / math.sum_of(left, rival => (logs[rival] - logs[item]).exp())
-      }
-    }
-  }
-
-  total
-}
-
-// At the maximum, and only there, the two sides of every cut expect as many upsets as each other.
-// Comparing their ratio is just as strict when both are tiny.
-fn expect_likeliest_leads(size: Size, contests: [Contest<Int>], extra: F64) {
-  logs = smoothed_logs(size, contests, extra)
-  order = numbers_below(size).sorted_by(item => -logs[item])
-  alone = order.map(item => Contest { field: order, ranking: [item] })
-  for cut in 1..size {
-    upper = upsets(logs, contests, order[..cut]) + extra * upsets(logs, alone, order[..cut])
-    lower = upsets(logs, contests, order[cut..]) + extra * upsets(logs, alone, order[cut..])
-    expect (upper / lower).is_near(1.0, 1e-7)
-  }
+fn smoothed(size: Size, contests: [Contest<Int>], extra_wins: F64) -> PlackettLuce<Int> {
+  PlackettLuce.fit_smoothed_to_contests(numbers_below(size), contests, extra_wins)
 }
 
 test "smoothing joins parts that were never compared" {
@@ -53,14 +23,14 @@ test "an item that missed every contest keeps an even share" (seed: Int) {
   var rng = random.new(seed)
   contests = random_contests(edit rng, 7, 10, 4)
   for extra in [1e-6, 0.5, 100.0] {
-    model = PlackettLuce.fit_smoothed_to_contests(numbers_below(8), contests, extra)
+    model = smoothed(8, contests, extra)
     expect model.probability([7]).is_near(1.0 / 8.0, 1e-9)
   }
 }
 
 test "smoothing can lift a player with few games above the only one who beat them" {
   contests = steep_ladder(5, 10, 0) + [game(4, 5), game(5, 6)]
-  model = PlackettLuce.fit_smoothed_to_contests(numbers_below(7), contests, 0.5)
+  model = smoothed(7, contests, 0.5)
   expect model.narrowed([4, 5]).probability([5]).is_near(0.896509, 5e-7)
 }
 
@@ -74,22 +44,24 @@ test "every lead is the likeliest for smoothed contests" (seed: Int) {
     Contest { ..contest, ranking }
   })
 
-  for extra in [1e-9, 1e-6, 1e-3, 0.5, 7.0, 1e6] { expect_likeliest_leads(size, contests, extra) }
+  for extra in [1e-9, 1e-6, 1e-3, 0.5, 7.0, 1e6] {
+    expect leads_are_balanced(smoothed(size, contests, extra), contests, extra)
+  }
 }
 
 test "slight smoothing sets the gap between two groups that have many results" {
   rivalries = [defeat(0, 1), defeat(0, 1), defeat(1, 0), defeat(2, 3), defeat(3, 2)]
   contests = List.filled_by(20_000, at => rivalries[at / 4000]) + [defeat(1, 2)]
-  expect_likeliest_leads(5, contests, 1e-6)
+  expect leads_are_balanced(smoothed(5, contests, 1e-6), contests, 1e-6)
 }
 
 test "fewer than 1e-9 extra wins count as that many" {
   contests = [defeat(0, 1), defeat(1, 2)]
-  expect smoothed_logs(4, contests, each(9e-10, 5e-324)) == smoothed_logs(4, contests, 1e-9)
+  expect logs_of(smoothed(4, contests, each(9e-10, 5e-324))) == logs_of(smoothed(4, contests, 1e-9))
 }
 
 test "overwhelming smoothing of contests gives equal strengths" {
-  logs = smoothed_logs(3, [defeat(0, 1)], each(1e20, F64.max_value()))
+  logs = logs_of(smoothed(3, [defeat(0, 1)], each(1e20, F64.max_value())))
   expect logs.all(log => log.is_near(logs[0], 1e-12))
 }
 
@@ -97,7 +69,7 @@ test "full fields are smoothed as their rankings are" (first: Sketch, rest: [Ske
   rankings = rankings_from(5, first, rest)
   contests = with_full_fields(5, rankings) + [Contest { field: [1], ranking: [] }]
   for extra in [1e-300, 0.5] {
-    expect PlackettLuce.fit_smoothed_to_contests(numbers_below(5), contests, extra).log_strengths()
+    expect smoothed(5, contests, extra).log_strengths()
       == PlackettLuce.fit_smoothed(numbers_below(5), rankings, extra).log_strengths()
   }
 }

@@ -1,38 +1,19 @@
-import math
 import random
 import rankings { Contest, PlackettLuce }
 import ./helpers {
   Sketch, among, defeat, game, ladder, letters, matches, numbers_below, races_that_the_strong_avoid,
   random_contests, rankings_from, with_full_fields,
 }
+import ./likeliest { groups_are_balanced, items_are_balanced, logs_of }
 
-fn logs_of(model: PlackettLuce<Int>) -> List<F64> { model.log_strengths().map(((_, log)) => log) }
-
-fn fitted_logs(size: Size, contests: [Contest<Int>]) -> List<F64> {
-  :finite(model) =
-    PlackettLuce.fit_to_contests(numbers_below(size), contests) else panic("nobody is unbeaten")
-  logs_of(model)
+fn fitted(items: [Int], contests: [Contest<Int>]) -> PlackettLuce<Int> {
+  :finite(model) = PlackettLuce.fit_to_contests(items, contests) else panic("nobody is unbeaten")
+  model
 }
 
 fn expect_strengths(model: PlackettLuce<Text>, items: Str, expected: [F64]) {
   expect model.items() == letters(items)
   for at, (_, strength) in model.strengths() { expect strength.is_near(expected[at], 1e-7) }
-}
-
-// At the maximum, and only there, each item is expected to win as many places as it did.
-fn expect_likeliest(logs: [F64], contests: [Contest<Int>]) {
-  var surplus = List.filled(logs.size, 0.0)
-  for contest in contests {
-    for place, winner in contest.ranking {
-      left = contest.field.filter(item => not contest.ranking[..place].has(item))
-      surplus[winner] += 1.0
-      for item in left {
-        surplus[item] -= 1.0 / math.sum_of(left, rival => (logs[rival] - logs[item]).exp())
-      }
-    }
-  }
-
-  for amount in surplus { expect amount.is_near(0.0, 1e-9) }
 }
 
 test "strengths are fitted to matches" {
@@ -49,9 +30,9 @@ test "a cycle of three games gives equal strengths" {
 
 test "strong runners who seldom enter are still the strongest" {
   races = races_that_the_strong_avoid()
-  logs = fitted_logs(12, races)
-  expect logs.reversed().is_sorted()
-  expect_likeliest(logs, races)
+  model = fitted(numbers_below(12), races)
+  expect logs_of(model).reversed().is_sorted()
+  expect items_are_balanced(model, races) and groups_are_balanced(model, races)
 }
 
 test "a player who never won is named in the warning's words" {
@@ -94,15 +75,17 @@ test "winning alone only gives strengths if there's nobody else" {
 }
 
 test "each rung of a long ladder is twice as strong as the next" {
-  logs = fitted_logs(1000, ladder(1000))
+  logs = logs_of(fitted(numbers_below(1000), ladder(1000)))
   for at in 0..999 { expect (logs[at] - logs[at + 1]).is_near(F64(2).ln(), 1e-9) }
 }
 
 test "an item that beats the top of a ladder and loses to the bottom is fitted" {
   size = each(10, 100, 2000)
   contests = ladder(size) + ladder(size) + ladder(size) + [defeat(size, 0), defeat(size - 1, size)]
-  logs = fitted_logs(size + 1, contests)
-  expect_likeliest(logs, contests)
+  model = fitted(numbers_below(size + 1), contests)
+  expect items_are_balanced(model, contests) and groups_are_balanced(model, contests)
+
+  logs = logs_of(model)
   expect logs[0] > logs[size] > logs[size - 1]
 }
 
@@ -116,12 +99,12 @@ test "two ladders whose last items beat each other's first are fitted" {
     }
   }
 
-  logs = fitted_logs(2 * rungs + 2, contests)
-  expect_likeliest(logs, contests)
+  model = fitted(numbers_below(2 * rungs + 2), contests)
+  expect items_are_balanced(model, contests) and groups_are_balanced(model, contests)
 
   // The two upsets are equally unlikely.
-  upset = logs[rungs + 1] - logs[rungs]
-  if upset < 30.0 { expect upset.is_near(logs[0] - logs[2 * rungs + 1], 1e-6) }
+  logs = logs_of(model)
+  expect (logs[rungs + 1] - logs[rungs]).is_near(logs[0] - logs[2 * rungs + 1], 1e-6)
 }
 
 test "a finite fit to contests is the likeliest, however the fields are listed" (seed: Int) {
@@ -130,9 +113,9 @@ test "a finite fit to contests is the likeliest, however the fields are listed" 
     count = rng.between(1, 8 * size)
     contests = random_contests(edit rng, size, count, 5)
     if PlackettLuce.fit_to_contests(numbers_below(size), contests) is :finite(model) {
-      expect_likeliest(logs_of(model), contests)
+      expect items_are_balanced(model, contests) and groups_are_balanced(model, contests)
       reordered = contests.map(contest => Contest { ..contest, field: contest.field.reversed() })
-      expect fitted_logs(size, reordered) == logs_of(model)
+      expect logs_of(fitted(numbers_below(size), reordered)) == logs_of(model)
     }
   }
 }
@@ -145,7 +128,8 @@ test "full fields give the strengths or the warning that their rankings do" (
   rankings = rankings_from(5, first, rest)
   fit = PlackettLuce.fit_to_contests(items, with_full_fields(5, rankings))
   match PlackettLuce.fit(items, rankings) {
-    :finite(expected) => expect fit is :finite(model) and logs_of(model) == logs_of(expected)
+    :finite(expected) =>
+      expect fit is :finite(model) and model.log_strengths() == expected.log_strengths()
     :no_finite_estimate(expected) =>
       expect fit is :no_finite_estimate(warning) and warning == expected
   }

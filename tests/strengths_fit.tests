@@ -1,7 +1,10 @@
-import math
 import random
 import rankings { PlackettLuce }
-import ./helpers { Sketch, numbers_below, rankings_from }
+import ./helpers { Sketch, numbers_below, rankings_from, with_full_fields }
+import ./likeliest { items_are_balanced }
+
+// The search among rankings stops a little sooner than the one among contests.
+const wins_tolerance = 1e-7
 
 fn fitted(size: Size, rankings: [List<Int>]) -> PlackettLuce<Int> {
   :finite(model) = PlackettLuce.fit(numbers_below(size), rankings) else panic("nobody is unbeaten")
@@ -11,24 +14,6 @@ fn fitted(size: Size, rankings: [List<Int>]) -> PlackettLuce<Int> {
 fn expect_strengths(model: PlackettLuce<Int>, expected: [F64], tolerance: F64) {
   expect model.items().size == expected.size
   for (item, strength) in model.strengths() { expect strength.is_near(expected[item], tolerance) }
-}
-
-// At the maximum, and only there, each item is expected to win as many places as it did.
-fn expect_likeliest(model: PlackettLuce<Int>, rankings: [List<Int>]) {
-  logs = model.log_strengths().map(((_, log)) => log)
-  var surplus = List.filled(logs.size, 0.0)
-  for ranking in rankings {
-    var left = numbers_below(logs.size)
-    for winner in ranking {
-      top = left.map(item => logs[item]).max() else panic("the winner is left")
-      total = math.sum_of(left, item => (logs[item] - top).exp())
-      for item in left { surplus[item] -= (logs[item] - top).exp() / total }
-      surplus[winner] += 1.0
-      left.retain(item => item != winner)
-    }
-  }
-
-  for amount in surplus { expect amount.is_near(0.0, 1e-7) }
 }
 
 test "with only first places, the strengths are the shares of the wins" {
@@ -72,7 +57,7 @@ test "a finite fit is the likeliest" (first: Sketch, rest: List<Sketch>) {
   for size in [2, 3, 6] {
     rankings = rankings_from(size, first, rest)
     if PlackettLuce.fit(numbers_below(size), rankings) is :finite(model) {
-      expect_likeliest(model, rankings)
+      expect items_are_balanced(model, with_full_fields(size, rankings), tolerance: wins_tolerance)
     }
   }
 }
@@ -85,13 +70,15 @@ test "rankings that almost always agree are fitted" {
     order
   })
 
-  expect_likeliest(fitted(40, rankings), rankings)
+  model = fitted(40, rankings)
+  expect items_are_balanced(model, with_full_fields(40, rankings), tolerance: wins_tolerance)
 }
 
 test "a mix of long and short rankings is fitted" {
   var rng = random.new(each(0..3))
   rankings = [100, 100, 99, 70, 30, 5, 1, 0].map(count => rng.sample(numbers_below(100), count))
-  expect_likeliest(fitted(100, rankings), rankings)
+  model = fitted(100, rankings)
+  expect items_are_balanced(model, with_full_fields(100, rankings), tolerance: wins_tolerance)
 }
 
 test "fitting recovers the strengths of drawn rankings" {
@@ -123,7 +110,8 @@ test "an extra win counts as one more ranking of each item alone" (
   // Repeating the real rankings makes a fraction of a win a whole number.
   for (wins, repeats) in [(1, 1), (2, 1), (10, 1), (5, 2), (1, 3)] {
     model = PlackettLuce.fit_smoothed(numbers_below(6), rankings, F64(wins) / F64(repeats))
-    expect_likeliest(model, repeated(rankings, repeats) + repeated(alone, wins))
+    contests = with_full_fields(6, repeated(rankings, repeats) + repeated(alone, wins))
+    expect items_are_balanced(model, contests, tolerance: wins_tolerance)
   }
 }
 
@@ -135,10 +123,8 @@ fn expect_slight_smoothing_is_likeliest(first: Sketch, rest: [Sketch]) {
   for size in [2, 6, 20] {
     rankings = rankings_from(size, first, rest)
     for extra_wins in [1e-10, 1e-20, 1e-300, 5e-324] {
-      expect_likeliest(
-        PlackettLuce.fit_smoothed(numbers_below(size), rankings, extra_wins),
-        rankings,
-      )
+      model = PlackettLuce.fit_smoothed(numbers_below(size), rankings, extra_wins)
+      expect items_are_balanced(model, with_full_fields(size, rankings), tolerance: wins_tolerance)
     }
   }
 }
