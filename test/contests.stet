@@ -3,6 +3,7 @@
 import random
 import rankings { BadContest, Contest, Mallows, PlackettLuce, Problem }
 import tasks
+import ../tests/games { game, ladder }
 import ../tests/likeliest { items_are_balanced, logs_of }
 
 const size = 10_000
@@ -49,15 +50,8 @@ fn fit_races(width: Size) {
   })
 }
 
-// Each item defeats the next nine times in ten.
-fn ladder(rungs: Size) -> List<Contest<Int>> {
-  List.filled_by(10 * (rungs - 1), at => {
-    Contest { field: [at / 10, at / 10 + 1], ranking: [at / 10 + Int(at % 10 == 0)] }
-  })
-}
-
 fn fit_a_ladder() {
-  contests = ladder(size)
+  contests = ladder(size, 9, 1, :winner_only)
   check_quickly("a ladder", () => {
     items = random.new(2).sample(numbers_below(size), size)
     :finite(model) = PlackettLuce.fit_to_contests(items, contests) else return false
@@ -74,15 +68,15 @@ fn fit_a_ladder() {
 // Each newcomer loses twice to one item of a ladder, and beats one that's 30 to 200 rungs lower.
 fn place_many_newcomers() {
   rungs = size / 2
-  var contests = ladder(rungs), rng = random.new(5)
+  var contests = ladder(rungs, 9, 1, :winner_only), rng = random.new(5)
   rivals = List.filled_by(size - rungs, _ => {
     upper = rng.below(rungs - 200)
     (upper, upper + rng.between(30, 200))
   })
 
   for at, (upper, lower) in rivals {
-    contests += List.filled(2, Contest { field: [upper, rungs + at], ranking: [upper] })
-    contests.push(Contest { field: [rungs + at, lower], ranking: [rungs + at] })
+    contests += List.filled(2, game(upper, rungs + at, :winner_only))
+    contests.push(game(rungs + at, lower, :winner_only))
   }
 
   check_quickly("many newcomers", () => {

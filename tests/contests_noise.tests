@@ -1,15 +1,17 @@
 import math
 import random
 import rankings { Contest, Mallows }
+import ./games { ladder }
 import ./helpers {
-  Sketch, ladder, letters, matches, numbers_below, random_contests, rankings_from, with_full_fields,
+  Sketch, letters, matches, numbers_below, random_contests, rankings_from, with_full_fields,
 }
 
 test "with only matches, the noise is the odds of an upset" {
   contests = matches("ab ab ba bc bc bc cb")
   expect Mallows.fit_noise_to_contests(letters("abc"), contests).noise.is_near(0.4, 1e-12)
   expect Mallows.fit_noise_to_contests(letters("cba"), contests).noise == 1.0
-  expect Mallows.fit_noise_to_contests(numbers_below(1000), ladder(1000)).noise.is_near(0.5, 1e-12)
+  expect Mallows.fit_noise_to_contests(numbers_below(1000), ladder(1000, 2, 1, :both_listed)).noise
+    .is_near(0.5, 1e-12)
 }
 
 test "a favorite who stays home isn't swapped" {

@@ -2,7 +2,8 @@
 
 import random
 import rankings { Contest, PlackettLuce, Problem }
-import ./helpers { game, numbers_below, steep_ladder }
+import ./games { game, games, ladder }
+import ./helpers { numbers_below }
 import ./likeliest { groups_are_balanced }
 
 fn rising_or_falling(size: Size) -> List<Int> {
@@ -16,26 +17,26 @@ fn expect_chance(model: PlackettLuce<Int>, winner: Int, loser: Int, expected: F6
 
 // The last of a ladder with no upsets beats a newcomer, who beats another.
 fn two_below_a_ladder(size: Size, wins: Size) -> List<Contest<Int>> {
-  steep_ladder(size, wins, 0) + [game(size - 1, size), game(size, size + 1)]
+  ladder(size, wins, 0, :winner_only) + games([(size - 1, size), (size, size + 1)], :winner_only)
 }
 
 test "two newcomers below a ladder with no upsets are smoothed" {
   (size, wins, rival, expected) = each((20, 100, 11, 0.150496), (30, 50, 20, 0.538514))
-  games = two_below_a_ladder(size, wins)
-  model = PlackettLuce.fit_smoothed_to_contests(rising_or_falling(size + 2), games, 0.5)
+  contests = two_below_a_ladder(size, wins)
+  model = PlackettLuce.fit_smoothed_to_contests(rising_or_falling(size + 2), contests, 0.5)
   expect_chance(model, size, rival, expected)
 }
 
 test "one newcomer below a ladder with no upsets is smoothed" {
-  games = steep_ladder(15, 200, 0) + [game(14, 15)]
-  model = PlackettLuce.fit_smoothed_to_contests(rising_or_falling(16), games, 1.0)
+  contests = ladder(15, 200, 0, :winner_only) + [game(14, 15, :winner_only)]
+  model = PlackettLuce.fit_smoothed_to_contests(rising_or_falling(16), contests, 1.0)
   expect_chance(model, 15, 8, 0.168738)
 }
 
 test "two newcomers below a steeper ladder are smoothed to their likeliest level" {
   (size, expected) = each((20, 0.699182), (30, 1.05239e-10))
-  games = two_below_a_ladder(size, 500)
-  model = PlackettLuce.fit_smoothed_to_contests(rising_or_falling(size + 2), games, 0.5)
+  contests = two_below_a_ladder(size, 500)
+  model = PlackettLuce.fit_smoothed_to_contests(rising_or_falling(size + 2), contests, 0.5)
   expect_chance(model, size, 11, expected)
 }
 
@@ -46,29 +47,29 @@ fn fitted(items: [Int], contests: [Contest<Int>]) -> PlackettLuce<Int> {
 
 test "two newcomers who lost to the top and beat the bottom are level with the middle" {
   size = each(61, 201)
-  games = steep_ladder(size, 9, 1)
-    + [game(size, size + 1), game(size + 1, size), game(0, size), game(size + 1, size - 1)]
-  model = fitted(rising_or_falling(size + 2), games)
+  contests = ladder(size, 9, 1, :winner_only)
+    + games([(size, size + 1), (size + 1, size), (0, size), (size + 1, size - 1)], :winner_only)
+  model = fitted(rising_or_falling(size + 2), contests)
   for newcomer in [size, size + 1] { expect_chance(model, newcomer, size / 2, 0.5) }
 }
 
 test "a newcomer who beat the top and lost to the bottom is level with the middle" {
   size = each(61, 201)
-  games = steep_ladder(size, 9, 1) + [game(size, 0), game(size - 1, size)]
-  expect_chance(fitted(rising_or_falling(size + 1), games), size, size / 2, 0.5)
+  contests = ladder(size, 9, 1, :winner_only) + games([(size, 0), (size - 1, size)], :winner_only)
+  expect_chance(fitted(rising_or_falling(size + 1), contests), size, size / 2, 0.5)
 }
 
 // The newcomers' games with the ladder are at odds of about 9^(size / 2) to 1, or 1e100 at a size
 // of 210.
 test "past odds of 1e100 to 1, a group is either placed or refused" {
   size = each(209, 241, 271, 1001)
-  games = steep_ladder(size, 9, 1)
-    + [game(size, size + 1), game(size + 1, size), game(0, size), game(size + 1, size - 1)]
+  contests = ladder(size, 9, 1, :winner_only)
+    + games([(size, size + 1), (size + 1, size), (0, size), (size + 1, size - 1)], :winner_only)
   items = rising_or_falling(size + 2)
   if size < 250 {
-    expect_chance(fitted(items, games), size, size / 2, 0.5)
+    expect_chance(fitted(items, contests), size, size / 2, 0.5)
   } else {
-    expect PlackettLuce.fit_to_contests(items, games) fails Problem(problem)
+    expect PlackettLuce.fit_to_contests(items, contests) fails Problem(problem)
       and "{problem}".starts_with("a group couldn't be placed")
   }
 }
@@ -76,10 +77,10 @@ test "past odds of 1e100 to 1, a group is either placed or refused" {
 // The extra wins of the 64 newcomers just cancel their one loss to the ladder.
 test "past those odds, smoothing leaves a group where they're that long, and the rest is right" {
   newcomers = numbers_below(64).map(at => 200 + at)
-  games = steep_ladder(200, 100, 0)
-    + [game(199, 200)]
+  contests = ladder(200, 100, 0, :winner_only)
+    + [game(199, 200, :winner_only)]
     + List.filled(2, Contest { field: newcomers, ranking: [200] })
-  model = PlackettLuce.fit_smoothed_to_contests(rising_or_falling(264), games, 1.0 / 64.0)
+  model = PlackettLuce.fit_smoothed_to_contests(rising_or_falling(264), contests, 1.0 / 64.0)
   expect model.narrowed([199, 200]).probability([199]) < 1e-100
   expect newcomers.all(newcomer => model.probability([newcomer]) < 1e-100)
 
@@ -95,18 +96,20 @@ fn random_league(edit rng: random.Rng, can_be_unbeaten: Bool) -> League {
   rungs = rng.between(2, 60)
   group_size = rng.between(1, 4)
   losses = if can_be_unbeaten { rng.below(2) } else { 1 }
-  var size = rungs, contests = steep_ladder(rungs, [3, 9, 200][rng.below(3)], losses)
+  var size = rungs, contests = ladder(rungs, [3, 9, 200][rng.below(3)], losses, :winner_only)
   for _ in 0..rng.between(1, 6) {
     first = size
     size += group_size
     for member in first + 1..size {
-      contests += List.filled(rng.between(1, 9), game(member - 1, member))
-      if not can_be_unbeaten or rng.below(2) == 0 { contests.push(game(member, member - 1)) }
+      contests += List.filled(rng.between(1, 9), game(member - 1, member, :winner_only))
+      if not can_be_unbeaten or rng.below(2) == 0 {
+        contests.push(game(member, member - 1, :winner_only))
+      }
     }
 
     // The ends of the ladder and the latest newcomer give the longest odds.
     rivals = List.filled_by(3, _ => [0, rungs - 1, first - 1, rng.below(first)][rng.below(4)])
-    var results = [game(rivals[0], first), game(size - 1, rivals[1])].list()
+    var results = games([(rivals[0], first), (size - 1, rivals[1])], :winner_only)
     if can_be_unbeaten { results = rng.sample(results, rng.between(1, 2)) }
     for edit result in results {
       if rng.below(3) == 0 { _ = result.field.push_unique(rivals[2]) }

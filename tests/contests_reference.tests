@@ -1,8 +1,9 @@
 import random
 import rankings { Contest, Mallows }
+import ./games { game, games, ladder }
 import ./helpers {
-  all_rankings, among, game, letters, matches, numbers_below, plain_swapped_pairs,
-  races_that_the_strong_avoid, random_contests, rotations, steep_ladder, with_full_fields,
+  all_rankings, among, letters, matches, numbers_below, plain_swapped_pairs,
+  races_that_the_strong_avoid, random_contests, rotations, with_full_fields,
 }
 
 fn total_swaps(reference: [Int], contests: [Contest<Int>]) -> Int {
@@ -18,7 +19,7 @@ test "a reference is fitted to matches" {
 }
 
 test "a cycle of three games is fitted with the order given" {
-  fit = Mallows.fit_to_contests([0, 1, 2], [game(0, 1), game(1, 2), game(2, 0)])
+  fit = Mallows.fit_to_contests([0, 1, 2], games([(0, 1), (1, 2), (2, 0)], :winner_only))
   expect fit is :likeliest(model) and model.reference() == [0, 1, 2]
   expect fit.model().noise.is_near(0.5, 1e-12)
 }
@@ -86,13 +87,17 @@ fn expect_exact_reference(items: [Int], contests: [Contest<Int>], expected: [Int
 
 test "a ladder with no upsets gives its own order" {
   items = numbers_below(each(18, 1000))
-  expect_exact_reference(items.reversed(), steep_ladder(items.size, 1, 0), items)
+  expect_exact_reference(items.reversed(), ladder(items.size, 1, 0, :winner_only), items)
 }
 
 test "contests with no upsets leave the items that they don't list last, in the order given" {
   contests = List.filled_by(38, at => Contest<Int> { field: [at, at + 1, at + 2], ranking: [at] })
   expected = numbers_below(39) + [41, 40, 39]
-  expect_exact_reference(numbers_below(42).reversed(), contests + [game(38, 39)], expected)
+  expect_exact_reference(
+    numbers_below(42).reversed(),
+    contests + [game(38, 39, :winner_only)],
+    expected,
+  )
 }
 
 test "if some order agrees with every contest, so does the fitted reference" (seed: Int) {

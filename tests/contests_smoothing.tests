@@ -1,8 +1,8 @@
 import random
 import rankings { Contest, Mallows, PlackettLuce }
+import ./games { game, games, ladder }
 import ./helpers {
-  Sketch, among, defeat, game, letters, matches, numbers_below, random_contests, rankings_from,
-  steep_ladder, with_full_fields,
+  Sketch, among, letters, matches, numbers_below, random_contests, rankings_from, with_full_fields,
 }
 import ./likeliest { leads_are_balanced, logs_of }
 
@@ -29,7 +29,7 @@ test "an item that missed every contest keeps an even share" (seed: Int) {
 }
 
 test "smoothing can lift a player with few games above the only one who beat them" {
-  contests = steep_ladder(5, 10, 0) + [game(4, 5), game(5, 6)]
+  contests = ladder(5, 10, 0, :winner_only) + games([(4, 5), (5, 6)], :winner_only)
   model = smoothed(7, contests, 0.5)
   expect model.narrowed([4, 5]).probability([5]).is_near(0.896509, 5e-7)
 }
@@ -50,18 +50,18 @@ test "every lead is the likeliest for smoothed contests" (seed: Int) {
 }
 
 test "slight smoothing sets the gap between two groups that have many results" {
-  rivalries = [defeat(0, 1), defeat(0, 1), defeat(1, 0), defeat(2, 3), defeat(3, 2)]
-  contests = List.filled_by(20_000, at => rivalries[at / 4000]) + [defeat(1, 2)]
+  rivalries = games([(0, 1), (0, 1), (1, 0), (2, 3), (3, 2)], :both_listed)
+  contests = List.filled_by(20_000, at => rivalries[at / 4000]) + [game(1, 2, :both_listed)]
   expect leads_are_balanced(smoothed(5, contests, 1e-6), contests, 1e-6)
 }
 
 test "fewer than 1e-9 extra wins count as that many" {
-  contests = [defeat(0, 1), defeat(1, 2)]
+  contests = games([(0, 1), (1, 2)], :both_listed)
   expect logs_of(smoothed(4, contests, each(9e-10, 5e-324))) == logs_of(smoothed(4, contests, 1e-9))
 }
 
 test "overwhelming smoothing of contests gives equal strengths" {
-  logs = logs_of(smoothed(3, [defeat(0, 1)], each(1e20, F64.max_value())))
+  logs = logs_of(smoothed(3, [game(0, 1, :both_listed)], each(1e20, F64.max_value())))
   expect logs.all(log => log.is_near(logs[0], 1e-12))
 }
 

@@ -1,8 +1,9 @@
 import random
 import rankings { Contest, PlackettLuce }
+import ./games { game, games, ladder }
 import ./helpers {
-  Sketch, among, defeat, game, ladder, letters, matches, numbers_below, races_that_the_strong_avoid,
-  random_contests, rankings_from, with_full_fields,
+  Sketch, among, letters, matches, numbers_below, races_that_the_strong_avoid, random_contests,
+  rankings_from, with_full_fields,
 }
 import ./likeliest { groups_are_balanced, items_are_balanced, logs_of }
 
@@ -23,7 +24,7 @@ test "strengths are fitted to matches" {
 }
 
 test "a cycle of three games gives equal strengths" {
-  fit = PlackettLuce.fit_to_contests([0, 1, 2], [game(0, 1), game(1, 2), game(2, 0)])
+  fit = PlackettLuce.fit_to_contests([0, 1, 2], games([(0, 1), (1, 2), (2, 0)], :winner_only))
   :finite(model) = fit else panic("nobody is unbeaten")
   for (_, strength) in model.strengths() { expect strength.is_near(1.0 / 3.0, 1e-7) }
 }
@@ -36,7 +37,7 @@ test "strong runners who seldom enter are still the strongest" {
 }
 
 test "a player who never won is named in the warning's words" {
-  fit = PlackettLuce.fit_to_contests([0, 1, 2], [game(0, 1), game(1, 0), game(1, 2)])
+  fit = PlackettLuce.fit_to_contests([0, 1, 2], games([(0, 1), (1, 0), (1, 2)], :winner_only))
   :no_finite_estimate(warning) = fit else panic("2 never won")
   expect warning.winners == [0, 1] and warning.others == [2]
   expect "{warning}"
@@ -75,13 +76,14 @@ test "winning alone only gives strengths if there's nobody else" {
 }
 
 test "each rung of a long ladder is twice as strong as the next" {
-  logs = logs_of(fitted(numbers_below(1000), ladder(1000)))
+  logs = logs_of(fitted(numbers_below(1000), ladder(1000, 2, 1, :both_listed)))
   for at in 0..999 { expect (logs[at] - logs[at + 1]).is_near(F64(2).ln(), 1e-9) }
 }
 
 test "an item that beats the top of a ladder and loses to the bottom is fitted" {
   size = each(10, 100, 2000)
-  contests = ladder(size) + ladder(size) + ladder(size) + [defeat(size, 0), defeat(size - 1, size)]
+  round = ladder(size, 2, 1, :both_listed)
+  contests = round + round + round + games([(size, 0), (size - 1, size)], :both_listed)
   model = fitted(numbers_below(size + 1), contests)
   expect items_are_balanced(model, contests) and groups_are_balanced(model, contests)
 
@@ -92,10 +94,10 @@ test "an item that beats the top of a ladder and loses to the bottom is fitted" 
 // Only the two upsets join the ladders. As those grow, the likelihood goes from curved to flat.
 test "two ladders whose last items beat each other's first are fitted" {
   rungs = each(2..25)
-  var contests = [defeat(rungs, rungs + 1), defeat(2 * rungs + 1, 0)].list()
+  var contests = games([(rungs, rungs + 1), (2 * rungs + 1, 0)], :both_listed)
   for at in 0..2 * rungs + 1 {
     if at != rungs {
-      contests += List.filled(if at < rungs { 5 } else { 30 }, defeat(at, at + 1))
+      contests += List.filled(if at < rungs { 5 } else { 30 }, game(at, at + 1, :both_listed))
     }
   }
 

@@ -92,20 +92,9 @@ pub fn among(field: Str, ranking: Str) -> Contest<Text> {
   Contest { field: letters(field), ranking: letters(ranking) }
 }
 
-// In "ab ca", a defeats b, and then c defeats a.
+// In "ab ca", a beats b, and then c beats a. Each ranking lists both.
 pub fn matches(results: Str) -> List<Contest<Text>> {
   results.words().map(pair => among(pair, pair))
-}
-
-pub fn defeat(winner: Int, loser: Int) -> Contest<Int> {
-  Contest { field: [winner, loser], ranking: [winner, loser] }
-}
-
-// Each number defeats the next twice, and is defeated by it once.
-pub fn ladder(size: Size) -> List<Contest<Int>> {
-  numbers_below(size - 1).flat_map(at => {
-    [defeat(at, at + 1), defeat(at, at + 1), defeat(at + 1, at)].list()
-  })
 }
 
 // Makes contests among the numbers below `size`, with fields of up to `largest`. The first lists an
@@ -137,17 +126,5 @@ pub fn races_that_the_strong_avoid() -> List<Contest<Int>> {
   List.filled_by(3000, _ => {
     field = keenness.draw_top(4, () => rng.float())
     Contest { ranking: speed.narrowed(field).draw(() => rng.float()), field }
-  })
-}
-
-// A contest of two that lists only its winner.
-pub fn game(winner: Int, loser: Int) -> Contest<Int> {
-  Contest { field: [winner, loser], ranking: [winner] }
-}
-
-// Each number wins this many games against the next, and loses this many.
-pub fn steep_ladder(size: Size, wins: Size, losses: Size) -> List<Contest<Int>> {
-  numbers_below(size - 1).flat_map(at => {
-    List.filled(wins, game(at, at + 1)) + List.filled(losses, game(at + 1, at))
   })
 }

@@ -1,6 +1,7 @@
 // Shows what each check can see, by giving it strengths that are wrong.
 
-import ./helpers { game, numbered, numbers_below, steep_ladder, with_full_fields }
+import ./games { games, ladder }
+import ./helpers { numbered, numbers_below, with_full_fields }
 
 fn raised(model: PlackettLuce<Int>, group: [Int], rise: F64) -> PlackettLuce<Int> {
   var logs = logs_of(model)
@@ -9,7 +10,8 @@ fn raised(model: PlackettLuce<Int>, group: [Int], rise: F64) -> PlackettLuce<Int
 }
 
 test "only the check of groups sees newcomers who are misplaced beside a steep ladder" {
-  contests = steep_ladder(61, 9, 1) + [game(61, 62), game(62, 61), game(0, 61), game(62, 60)]
+  contests =
+    ladder(61, 9, 1, :winner_only) + games([(61, 62), (62, 61), (0, 61), (62, 60)], :winner_only)
   :finite(right) =
     PlackettLuce.fit_to_contests(numbers_below(63), contests) else panic("nobody is unbeaten")
   wrong = raised(right, [61, 62], 10.0)
@@ -18,7 +20,7 @@ test "only the check of groups sees newcomers who are misplaced beside a steep l
 }
 
 test "only the check of items sees a tiny error at short odds" {
-  contests = [game(0, 1), game(1, 0)]
+  contests = games([(0, 1), (1, 0)], :winner_only)
   right = PlackettLuce.new(numbered([1.0, 1.0]))
   wrong = raised(right, [0], 1e-8)
   expect items_are_balanced(right, contests) and not items_are_balanced(wrong, contests)
