@@ -2,22 +2,15 @@
 
 import random
 import rankings { BadContest, Contest, Mallows, PlackettLuce, Problem }
-import tasks
 import ../tests/games { game, ladder }
 import ../tests/likeliest { items_are_balanced, logs_of }
+import ./support { check_within, numbers_below }
 
 const size = 10_000
+const time_limit = 40s
 
 // Log strengths in the thousands are rounded more coarsely than those in the small tests.
 const wins_tolerance = 1e-8
-
-fn check_quickly(what: Str, holds: fn() -> Bool fails Problem | BadContest) {
-  limits = tasks.Limits { cpu: :total(40s) }
-  has_held = tasks.isolated(limits: limits, () => holds()) catch e { panic("{what}: {e}") }
-  if not has_held { panic("{what}: the answer is wrong") }
-}
-
-fn numbers_below(end: Size) -> List<Int> { List.filled_by(end, number => number) }
 
 // Makes ten fields of 2 to 10 for each item, each from a stretch of `width` items.
 fn fields(items: [Int], width: Size, edit rng: random.Rng) -> List<List<Int>> {
@@ -35,16 +28,16 @@ fn fit_races(width: Size) {
     Contest { field, ranking: truth.narrowed(field).draw_top(7, () => rng.float()) }
   })
 
-  check_quickly("the noise of races within {width}", () => {
+  check_within(time_limit, "the noise of races within {width}", () => {
     Mallows.fit_noise_to_contests(items, contests).noise.is_near(0.8, 0.01)
   })
 
-  check_quickly("the strengths of races within {width}", () => {
+  check_within(time_limit, "the strengths of races within {width}", () => {
     PlackettLuce.fit_to_contests(items, contests) is :finite(model)
       and items_are_balanced(model, contests, tolerance: wins_tolerance)
   })
 
-  check_quickly("the smoothed strengths of races within {width}", () => {
+  check_within(time_limit, "the smoothed strengths of races within {width}", () => {
     model = PlackettLuce.fit_smoothed_to_contests(items, contests, 0.5)
     items_are_balanced(model, contests, 0.5, wins_tolerance)
   })
@@ -52,14 +45,14 @@ fn fit_races(width: Size) {
 
 fn fit_a_ladder() {
   contests = ladder(size, 9, 1, :winner_only)
-  check_quickly("a ladder", () => {
+  check_within(time_limit, "a ladder", () => {
     items = random.new(2).sample(numbers_below(size), size)
     :finite(model) = PlackettLuce.fit_to_contests(items, contests) else return false
     logs = logs_of(model)
     numbers_below(size - 1).all(at => (logs[at] - logs[at + 1]).is_near(F64(9).ln(), 1e-7))
   })
 
-  check_quickly("a smoothed ladder whose items are in order", () => {
+  check_within(time_limit, "a smoothed ladder whose items are in order", () => {
     model = PlackettLuce.fit_smoothed_to_contests(numbers_below(size), contests, 0.5)
     items_are_balanced(model, contests, 0.5, wins_tolerance)
   })
@@ -79,7 +72,7 @@ fn place_many_newcomers() {
     contests.push(game(rungs + at, lower, :winner_only))
   }
 
-  check_quickly("many newcomers", () => {
+  check_within(time_limit, "many newcomers", () => {
     :finite(model) = PlackettLuce.fit_to_contests(numbers_below(size), contests) else return false
     logs = logs_of(model)
     numbers_below(rivals.size).all(at => {
@@ -97,7 +90,7 @@ fn smooth_one_sided_races(count: Size) {
     Contest { field, ranking: field.sorted().first_items(rng.between(1, 10)) }
   })
 
-  check_quickly("{count} one-sided races", () => {
+  check_within(time_limit, "{count} one-sided races", () => {
     model = PlackettLuce.fit_smoothed_to_contests(items, contests, 1e-6)
     items_are_balanced(model, contests, 1e-6, wins_tolerance)
   })
@@ -111,7 +104,11 @@ fn fit_a_reference() {
     Contest { field, ranking: truth.narrowed(field).draw(() => rng.float()) }
   })
 
-  check_quickly("a reference", () => Mallows.fit_to_contests(items, contests).model().noise < 0.5)
+  check_within(
+    time_limit,
+    "a reference",
+    () => Mallows.fit_to_contests(items, contests).model().noise < 0.5,
+  )
 }
 
 fn main() {

@@ -3,15 +3,10 @@
 
 import random
 import rankings { BadContest, Contest, Mallows, PlackettLuce, Problem }
-import tasks
+import ../tests/likeliest { logs_of }
+import ./support { check_within, numbers_below }
 
-fn check_quickly(what: Str, holds: fn() -> Bool fails Problem | BadContest) {
-  limits = tasks.Limits { cpu: :total(20s) }
-  has_held = tasks.isolated(limits: limits, () => holds()) catch e { panic("{what}: {e}") }
-  if not has_held { panic("{what}: the answer is wrong") }
-}
-
-fn numbers_below(size: Size) -> List<Int> { List.filled_by(size, number => number) }
+const time_limit = 20s
 
 // Two rankings, in one of which each item loses to the next.
 fn chain(size: Size) -> List<List<Int>> {
@@ -25,7 +20,7 @@ fn chain(size: Size) -> List<List<Int>> {
 fn warn_about_a_long_chain() {
   size = 1_000_000
   items = numbers_below(size)
-  check_quickly("a warning about a long chain of near ties", () => {
+  check_within(time_limit, "a warning about a long chain of near ties", () => {
     PlackettLuce.fit(items, chain(size - 1)) is :no_finite_estimate(warning)
       and warning.others == [size - 1]
   })
@@ -45,15 +40,15 @@ fn smooth_rankings_that_agree() {
 
   for (shape, rankings) in shapes {
     for extra_wins in [1e-9, 1e-15, 1e-300] {
-      check_quickly("{shape} with {extra_wins} extra wins", () => {
-        logs = PlackettLuce.fit_smoothed(items, rankings, extra_wins).log_strengths()
+      check_within(time_limit, "{shape} with {extra_wins} extra wins", () => {
+        logs = logs_of(PlackettLuce.fit_smoothed(items, rankings, extra_wins))
 
         // The last item's share of the real places makes up for its extra wins.
         var expected_wins = 0.0
         for ranking in rankings {
           var rivals = 0.0
           for item in reverse ranking.filter(item => item != size - 1) {
-            rivals += (logs[item].1 - logs[size - 1].1 + extra_wins.ln()).exp()
+            rivals += (logs[item] - logs[size - 1] + extra_wins.ln()).exp()
             expected_wins += 1.0 / rivals
           }
         }
@@ -68,16 +63,20 @@ fn fit_short_lists_from_the_end_of_a_large_catalog() {
   size = 1_000_000
   items = numbers_below(size)
   lists = List.filled_by(500_000, at => [size - 1 - at % 3, at % 5].list())
-  check_quickly("the noise of short lists", () => Mallows.fit_noise(items, lists).noise > 0.9999)
-  check_quickly("the reference of short lists", () => {
+  check_within(
+    time_limit,
+    "the noise of short lists",
+    () => Mallows.fit_noise(items, lists).noise > 0.9999,
+  )
+  check_within(time_limit, "the reference of short lists", () => {
     Mallows.fit(items, lists).model().reference()[..3].sorted() == items[size - 3..]
   })
 
-  check_quickly("a warning about short lists", () => {
+  check_within(time_limit, "a warning about short lists", () => {
     PlackettLuce.fit(items, lists) is :no_finite_estimate(warning) and warning.winners.size == 8
   })
 
-  check_quickly("the strengths of short lists", () => {
+  check_within(time_limit, "the strengths of short lists", () => {
     model = PlackettLuce.fit_smoothed(items, lists, 0.5)
     model.probability([size - 1]) > model.probability([0]) > model.probability([5])
   })
@@ -87,7 +86,7 @@ fn narrow_a_large_catalog() {
   size = 1_000_000
   near = Mallows.new(numbers_below(size), 0.5)
   strong = PlackettLuce.new(numbers_below(size).map(item => (item, 1.0)))
-  check_quickly("narrowing a large catalog", () => numbers_below(100_000).all(item => {
+  check_within(time_limit, "narrowing a large catalog", () => numbers_below(100_000).all(item => {
     field = [size - 1 - item, item]
     near.narrowed(field).probability(field).is_near(1.0 / 3.0, 1e-12)
       and strong.narrowed(field).draw(() => 0.5) == field.reversed()
@@ -97,7 +96,7 @@ fn narrow_a_large_catalog() {
 // The extra wins keep these strengths close, so each item is a rival of thousands of others.
 fn smooth_one_long_contest() {
   field = numbers_below(100_000)
-  check_quickly("one long contest", () => {
+  check_within(time_limit, "one long contest", () => {
     model =
       PlackettLuce.fit_smoothed_to_contests(field + [-1], [Contest { field, ranking: field }], 0.5)
     model.probability([-1]).is_near(1.0 / 100_001.0, 1e-12)
@@ -115,7 +114,7 @@ fn smooth_long_contests_of_near_ties() {
 
   for (shape, extra_wins, rankings) in shapes {
     contests = rankings.map(ranking => Contest { field: copy field, ranking: copy ranking })
-    check_quickly(shape, () => {
+    check_within(time_limit, shape, () => {
       model = PlackettLuce.fit_smoothed_to_contests(field + [-1], contests, extra_wins)
       model.probability([-1]).is_near(1.0 / 100_001.0, 1e-12)
     })
@@ -125,7 +124,7 @@ fn smooth_long_contests_of_near_ties() {
 fn order_a_long_ladder() {
   items = numbers_below(1_000_000)
   games = items[1..].map(item => Contest<Int> { field: [item, item - 1], ranking: [item - 1] })
-  check_quickly("the reference of a long ladder", () => {
+  check_within(time_limit, "the reference of a long ladder", () => {
     Mallows.fit_to_contests(items.reversed(), games) is :likeliest(model)
       and model.reference() == items
       and model.noise == 0.0

@@ -2,12 +2,12 @@
 
 import random
 import rankings { Mallows, PlackettLuce }
+import ../tests/likeliest { logs_of }
+import ./support { numbers_below }
 
 fn check(holds: Bool, what: Str) {
   if not holds { panic("expected that {what}") }
 }
-
-fn numbers_below(size: Size) -> List<Int> { List.filled_by(size, number => number) }
 
 fn draw_long_rankings(edit rng: random.Rng) {
   items = numbers_below(1_000_000)
@@ -44,7 +44,7 @@ fn fit_rankings_that_agree(edit rng: random.Rng) {
   check(Mallows.fit(items.reversed(), ballots).model().reference() == items, "the order is found")
 
   :finite(model) = PlackettLuce.fit(items, ballots) else panic("every item lost at some point")
-  logs = model.log_strengths().map(((_, log)) => log)
+  logs = logs_of(model)
   check(logs.reversed().is_sorted(), "the strengths follow the order")
   check((logs[0] - logs[499]).exp() == F64.infinity(), "the strengths outrun a float's range")
 }

@@ -3,7 +3,7 @@
 import random
 import rankings { Contest, PlackettLuce, Problem }
 import ./games { game, games, ladder }
-import ./helpers { numbers_below }
+import ./helpers { fitted_to_contests, numbers_below }
 import ./likeliest { groups_are_balanced }
 
 fn rising_or_falling(size: Size) -> List<Int> {
@@ -40,23 +40,18 @@ test "two newcomers below a steeper ladder are smoothed to their likeliest level
   expect_chance(model, size, 11, expected)
 }
 
-fn fitted(items: [Int], contests: [Contest<Int>]) -> PlackettLuce<Int> {
-  :finite(model) = PlackettLuce.fit_to_contests(items, contests) else panic("nobody is unbeaten")
-  model
-}
-
 test "two newcomers who lost to the top and beat the bottom are level with the middle" {
   size = each(61, 201)
   contests = ladder(size, 9, 1, :winner_only)
     + games([(size, size + 1), (size + 1, size), (0, size), (size + 1, size - 1)], :winner_only)
-  model = fitted(rising_or_falling(size + 2), contests)
+  model = fitted_to_contests(rising_or_falling(size + 2), contests)
   for newcomer in [size, size + 1] { expect_chance(model, newcomer, size / 2, 0.5) }
 }
 
 test "a newcomer who beat the top and lost to the bottom is level with the middle" {
   size = each(61, 201)
   contests = ladder(size, 9, 1, :winner_only) + games([(size, 0), (size - 1, size)], :winner_only)
-  expect_chance(fitted(rising_or_falling(size + 1), contests), size, size / 2, 0.5)
+  expect_chance(fitted_to_contests(rising_or_falling(size + 1), contests), size, size / 2, 0.5)
 }
 
 // The newcomers' games with the ladder are at odds of about 9^(size / 2) to 1, or 1e100 at a size
@@ -67,7 +62,7 @@ test "past odds of 1e100 to 1, a group is either placed or refused" {
     + games([(size, size + 1), (size + 1, size), (0, size), (size + 1, size - 1)], :winner_only)
   items = rising_or_falling(size + 2)
   if size < 250 {
-    expect_chance(fitted(items, contests), size, size / 2, 0.5)
+    expect_chance(fitted_to_contests(items, contests), size, size / 2, 0.5)
   } else {
     expect PlackettLuce.fit_to_contests(items, contests) fails Problem(problem)
       and "{problem}".starts_with("a group couldn't be placed")
@@ -125,7 +120,7 @@ fn random_league(edit rng: random.Rng, can_be_unbeaten: Bool) -> League {
 test "every group is at its likeliest level, however long the odds that hold it" (seed: Int) {
   var rng = random.new(seed)
   League { size, contests, .. } = random_league(edit rng, can_be_unbeaten: false)
-  model = fitted(rng.sample(numbers_below(size), size), contests)
+  model = fitted_to_contests(rng.sample(numbers_below(size), size), contests)
   expect groups_are_balanced(model, contests)
 }
 

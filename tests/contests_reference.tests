@@ -2,11 +2,11 @@ import random
 import rankings { Contest, Mallows }
 import ./games { game, games, ladder }
 import ./helpers {
-  all_rankings, among, letters, matches, numbers_below, plain_swapped_pairs,
-  races_that_the_strong_avoid, random_contests, rotations, with_full_fields,
+  all_rankings, among, expect_no_move_improves, letters, matches, numbers_below,
+  plain_swapped_pairs, races_that_the_strong_avoid, random_contests, rotations, with_full_fields,
 }
 
-fn total_swaps(reference: [Int], contests: [Contest<Int>]) -> Int {
+fn swaps_in_contests(reference: [Int], contests: [Contest<Int>]) -> Int {
   contests.sum(contest => {
     plain_swapped_pairs(reference.filter(item => contest.field.has(item)), contest.ranking)
   })
@@ -39,8 +39,8 @@ test "no order has fewer swaps in the contests than the fitted reference" (seed:
   var rng = random.new(seed)
   contests = random_contests(edit rng, 5, 1 + Int(count) % 12, 4)
   :likeliest(model) = Mallows.fit_to_contests(numbers_below(5), contests) else panic("it's exact")
-  fewest = all_rankings(5, 5).map(order => total_swaps(order, contests)).min()
-  expect total_swaps(model.reference(), contests) == fewest
+  fewest = all_rankings(5, 5).map(order => swaps_in_contests(order, contests)).min()
+  expect swaps_in_contests(model.reference(), contests) == fewest
   expect model.noise == Mallows.fit_noise_to_contests(model.reference(), contests).noise
 }
 
@@ -55,15 +55,7 @@ test "moving one item doesn't improve an approximate fit to contests" {
   contests = random_contests(edit rng, 24, 80, 6)
   :approximate(model) =
     Mallows.fit_to_contests(numbers_below(24), contests) else panic("it's a tangle")
-  swaps = total_swaps(model.reference(), contests)
-  for from in 0..24 {
-    for to in 0..24 {
-      var order = copy model.reference()
-      item = order.remove(from)
-      order.insert(to, item)
-      expect total_swaps(order, contests) >= swaps
-    }
-  }
+  expect_no_move_improves(model.reference(), order => swaps_in_contests(order, contests))
 }
 
 test "full fields give the reference that their rankings do, even among ties" (seed: Int) {
@@ -115,7 +107,7 @@ test "if some order agrees with every contest, so does the fitted reference" (se
   })
 
   fit = Mallows.fit_to_contests(numbers_below(size), contests)
-  expect total_swaps(fit.model().reference(), contests) == 0
+  expect swaps_in_contests(fit.model().reference(), contests) == 0
   expect fit is :likeliest(model) and model.noise == 0.0
   unlisted = numbers_below(size).filter(item => contests.all(other => not other.ranking.has(item)))
   expect fit.model().reference().last_items(unlisted.size) == unlisted

@@ -2,36 +2,24 @@ import random
 import rankings { Contest, PlackettLuce }
 import ./games { game, games, ladder }
 import ./helpers {
-  Sketch, among, letters, matches, numbers_below, races_that_the_strong_avoid, random_contests,
-  rankings_from, with_full_fields,
+  Sketch, among, expect_strengths, fitted_to_contests, letters, matches, numbered, numbers_below,
+  races_that_the_strong_avoid, random_contests, rankings_from, with_full_fields,
 }
 import ./likeliest { groups_are_balanced, items_are_balanced, logs_of }
 
-fn fitted(items: [Int], contests: [Contest<Int>]) -> PlackettLuce<Int> {
-  :finite(model) = PlackettLuce.fit_to_contests(items, contests) else panic("nobody is unbeaten")
-  model
-}
-
-fn expect_strengths(model: PlackettLuce<Text>, items: Str, expected: [F64]) {
-  expect model.items() == letters(items)
-  for at, (_, strength) in model.strengths() { expect strength.is_near(expected[at], 1e-7) }
-}
-
 test "strengths are fitted to matches" {
-  fit = PlackettLuce.fit_to_contests(letters("cba"), matches("ab ab ba bc bc bc cb"))
-  :finite(model) = fit else panic("nobody is unbeaten")
-  expect_strengths(model, "cba", [0.1, 0.3, 0.6])
+  model = fitted_to_contests(letters("cba"), matches("ab ab ba bc bc bc cb"))
+  expect_strengths(model, [("c", 0.1), ("b", 0.3), ("a", 0.6)], 1e-7)
 }
 
 test "a cycle of three games gives equal strengths" {
-  fit = PlackettLuce.fit_to_contests([0, 1, 2], games([(0, 1), (1, 2), (2, 0)], :winner_only))
-  :finite(model) = fit else panic("nobody is unbeaten")
-  for (_, strength) in model.strengths() { expect strength.is_near(1.0 / 3.0, 1e-7) }
+  model = fitted_to_contests([0, 1, 2], games([(0, 1), (1, 2), (2, 0)], :winner_only))
+  expect_strengths(model, numbered([1.0 / 3.0; 3]), 1e-7)
 }
 
 test "strong runners who seldom enter are still the strongest" {
   races = races_that_the_strong_avoid()
-  model = fitted(numbers_below(12), races)
+  model = fitted_to_contests(numbers_below(12), races)
   expect logs_of(model).reversed().is_sorted()
   expect items_are_balanced(model, races) and groups_are_balanced(model, races)
 }
@@ -58,9 +46,8 @@ test "a smaller unbeaten group is named before an earlier one" {
 }
 
 test "a listed item beats its field's unlisted ones" {
-  fit = PlackettLuce.fit_to_contests(letters("abc"), matches("bc ac") + [among("abc", "c")])
-  :finite(model) = fit else panic("c beat a and b")
-  expect_strengths(model, "abc", [0.381966, 0.381966, 0.236068])
+  model = fitted_to_contests(letters("abc"), matches("bc ac") + [among("abc", "c")])
+  expect_strengths(model, [("a", 0.381966), ("b", 0.381966), ("c", 0.236068)], 1e-7)
 }
 
 test "parts that were never compared get their own warning" {
@@ -76,7 +63,7 @@ test "winning alone only gives strengths if there's nobody else" {
 }
 
 test "each rung of a long ladder is twice as strong as the next" {
-  logs = logs_of(fitted(numbers_below(1000), ladder(1000, 2, 1, :both_listed)))
+  logs = logs_of(fitted_to_contests(numbers_below(1000), ladder(1000, 2, 1, :both_listed)))
   for at in 0..999 { expect (logs[at] - logs[at + 1]).is_near(F64(2).ln(), 1e-9) }
 }
 
@@ -84,7 +71,7 @@ test "an item that beats the top of a ladder and loses to the bottom is fitted" 
   size = each(10, 100, 2000)
   round = ladder(size, 2, 1, :both_listed)
   contests = round + round + round + games([(size, 0), (size - 1, size)], :both_listed)
-  model = fitted(numbers_below(size + 1), contests)
+  model = fitted_to_contests(numbers_below(size + 1), contests)
   expect items_are_balanced(model, contests) and groups_are_balanced(model, contests)
 
   logs = logs_of(model)
@@ -101,7 +88,7 @@ test "two ladders whose last items beat each other's first are fitted" {
     }
   }
 
-  model = fitted(numbers_below(2 * rungs + 2), contests)
+  model = fitted_to_contests(numbers_below(2 * rungs + 2), contests)
   expect items_are_balanced(model, contests) and groups_are_balanced(model, contests)
 
   // The two upsets are equally unlikely.
@@ -117,7 +104,7 @@ test "a finite fit to contests is the likeliest, however the fields are listed" 
     if PlackettLuce.fit_to_contests(numbers_below(size), contests) is :finite(model) {
       expect items_are_balanced(model, contests) and groups_are_balanced(model, contests)
       reordered = contests.map(contest => Contest { ..contest, field: contest.field.reversed() })
-      expect logs_of(fitted(numbers_below(size), reordered)) == logs_of(model)
+      expect logs_of(fitted_to_contests(numbers_below(size), reordered)) == logs_of(model)
     }
   }
 }

@@ -1,5 +1,5 @@
 import random
-import rankings { Contest, PlackettLuce }
+import rankings { Contest, PlackettLuce, Problem }
 
 // The largest float that's less than 1.
 pub const almost_one = 0.9999999999999999
@@ -10,16 +10,23 @@ pub fn numbered(values: [F64]) -> List<(Int, F64)> {
   List.filled_by(values.size, at => (at, values[at]))
 }
 
-// Supplies these numbers in turn, and expects the draw to use them all.
-pub fn draw_from(model: PlackettLuce<Int>, count: Size, numbers: [F64]) -> List<Int> {
+// Gives a draw these numbers in turn, and expects it to use them all.
+pub fn with_numbers<Item: Owned>(
+  numbers: [F64],
+  draw: fn(fn() -> F64) -> List<Item> fails Problem,
+) -> List<Item> {
   var used = 0
-  ranking = model.draw_top(count, () => {
+  ranking = draw(() => {
     used += 1
     numbers[used - 1]
   })
 
   expect used == numbers.size
   ranking
+}
+
+pub fn draw_from(model: PlackettLuce<Int>, count: Size, numbers: [F64]) -> List<Int> {
+  with_numbers(numbers, next => model.draw_top(count, next))
 }
 
 // Every ranking of `count` of the numbers below `size`.
@@ -51,6 +58,42 @@ pub fn plain_swapped_pairs(reference: [Int], ranking: [Int]) -> Int {
 
 pub fn total_swaps(reference: [Int], rankings: [List<Int>]) -> Int {
   rankings.sum(ranking => plain_swapped_pairs(reference, ranking))
+}
+
+// Expects that moving any one item of the reference gives at least as many swapped pairs.
+pub fn expect_no_move_improves(reference: [Int], swaps_against: fn([Int]) -> Int) {
+  swaps = swaps_against(reference)
+  for from in 0..reference.size {
+    for to in 0..reference.size {
+      var order = copy reference
+      item = order.remove(from)
+      order.insert(to, item)
+      expect swaps_against(order) >= swaps
+    }
+  }
+}
+
+pub fn fitted_to_rankings(items: [Int], rankings: [List<Int>]) -> PlackettLuce<Int> {
+  :finite(model) = PlackettLuce.fit(items, rankings) else panic("nobody is unbeaten")
+  model
+}
+
+pub fn fitted_to_contests<Item: Key + Copy + Owned>(
+  items: [Item],
+  contests: [Contest<Item>],
+) -> PlackettLuce<Item> {
+  :finite(model) = PlackettLuce.fit_to_contests(items, contests) else panic("nobody is unbeaten")
+  model
+}
+
+// Expects just these items, in this order, with about these strengths.
+pub fn expect_strengths<Item: Key + Copy + Owned>(
+  model: PlackettLuce<Item>,
+  expected: [(Item, F64)],
+  tolerance: F64,
+) {
+  expect model.items() == expected.map(((item, _)) => item)
+  for at, (_, strength) in model.strengths() { expect strength.is_near(expected[at].1, tolerance) }
 }
 
 // Expects each ranking to be drawn as often as its probability says, to five standard deviations.

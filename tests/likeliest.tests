@@ -1,7 +1,7 @@
 // Shows what each check can see, by giving it strengths that are wrong.
 
 import ./games { games, ladder }
-import ./helpers { numbered, numbers_below, with_full_fields }
+import ./helpers { fitted_to_contests, numbered, numbers_below, with_full_fields }
 
 fn raised(model: PlackettLuce<Int>, group: [Int], rise: F64) -> PlackettLuce<Int> {
   var logs = logs_of(model)
@@ -12,8 +12,7 @@ fn raised(model: PlackettLuce<Int>, group: [Int], rise: F64) -> PlackettLuce<Int
 test "only the check of groups sees newcomers who are misplaced beside a steep ladder" {
   contests =
     ladder(61, 9, 1, :winner_only) + games([(61, 62), (62, 61), (0, 61), (62, 60)], :winner_only)
-  :finite(right) =
-    PlackettLuce.fit_to_contests(numbers_below(63), contests) else panic("nobody is unbeaten")
+  right = fitted_to_contests(numbers_below(63), contests)
   wrong = raised(right, [61, 62], 10.0)
   expect groups_are_balanced(right, contests) and not groups_are_balanced(wrong, contests)
   expect items_are_balanced(wrong, contests) and leads_are_balanced(wrong, contests)

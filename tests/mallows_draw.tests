@@ -1,6 +1,6 @@
 import random
 import rankings { Mallows }
-import ./helpers { almost_one, numbers_below }
+import ./helpers { almost_one, numbers_below, with_numbers }
 
 test "zero noise gives the reference, whatever the numbers" {
   model = Mallows<Text>.new(["cedar", "ash", "birch"], each(0.0, -0.0))
@@ -31,13 +31,8 @@ test "a draw has each item once, and a top-only draw begins it" (size: u8, count
 }
 
 test "a draw uses one number for each place" {
-  var calls = 0
-  _ = Mallows.new(numbers_below(9), each(0.0, 0.5)).draw_top(4, () => {
-    calls += 1
-    0.5
-  })
-
-  expect calls == 4
+  model = Mallows.new(numbers_below(9), each(0.0, 0.5))
+  expect with_numbers([0.5; 4], next => model.draw_top(4, next)).size == 4
 }
 
 test "bad input is refused" {

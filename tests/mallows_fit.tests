@@ -1,7 +1,10 @@
 import math
 import random
 import rankings { Mallows }
-import ./helpers { Sketch, all_rankings, numbers_below, rankings_from, rotations, total_swaps }
+import ./helpers {
+  Sketch, all_rankings, expect_no_move_improves, numbers_below, rankings_from, rotations,
+  total_swaps,
+}
 
 fn log_likelihood(model: Mallows<Int>, rankings: [List<Int>]) -> F64 {
   math.sum_of(rankings, ranking => model.log_probability(ranking))
@@ -79,13 +82,5 @@ test "moving one item doesn't improve an approximate fit" {
   var rng = random.new(each(0..3))
   rankings = List.filled_by(5, _ => rng.sample(numbers_below(24), rng.between(15, 24)))
   :approximate(model) = Mallows.fit(numbers_below(24), rankings) else panic("it's a tangle")
-  swaps = total_swaps(model.reference(), rankings)
-  for from in 0..24 {
-    for to in 0..24 {
-      var order = copy model.reference()
-      item = order.remove(from)
-      order.insert(to, item)
-      expect total_swaps(order, rankings) >= swaps
-    }
-  }
+  expect_no_move_improves(model.reference(), order => total_swaps(order, rankings))
 }

@@ -1,9 +1,6 @@
 import random
 import rankings { Mallows, PlackettLuce, Problem }
-import ./helpers { numbers_below }
-
-// Supplies these numbers in turn.
-fn next(edit numbers: List<F64>) -> F64 { numbers.remove(0) }
+import ./helpers { numbers_below, with_numbers }
 
 test "a narrowed reference counts swaps only within the field" {
   model = Mallows<Text>.new(["a", "b", "c", "d", "e"], 0.5).narrowed(["e", "a", "c"])
@@ -17,9 +14,7 @@ test "a narrowed reference counts swaps only within the field" {
 test "a narrowed reference takes a number for each of the field's places" {
   (noise, expected) = each((0.5, "cea"), (0.0, "ace"))
   model = Mallows<Text>.new(["a", "b", "c", "d", "e"], noise).narrowed(["e", "a", "c"])
-  var numbers: List<F64> = [0.6, 0.7, 0.0]
-  expect model.draw(() => next(edit numbers)).join("") == expected
-  expect numbers.is_empty()
+  expect with_numbers([0.6, 0.7, 0.0], next => model.draw(next)).join("") == expected
 }
 
 test "narrowed strengths compete only within the field" {
@@ -28,10 +23,7 @@ test "narrowed strengths compete only within the field" {
   expect model.probability(["b", "d", "a"]).is_near(8.0 / 35.0, 1e-15)
   expect model.probability(["b"]).is_near(2.0 / 7.0, 1e-15)
   expect model.probability(["c"]) fails :unknown_item(0)
-
-  var numbers: List<F64> = [0.1, 0.5, 0.5]
-  expect model.draw(() => next(edit numbers)) == ["a", "d", "b"]
-  expect numbers.is_empty()
+  expect with_numbers([0.1, 0.5, 0.5], next => model.draw(next)) == ["a", "d", "b"]
 }
 
 test "a narrowed model is the one built from the field's items" (seed: Int, size: u8) {

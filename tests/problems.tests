@@ -1,7 +1,7 @@
 // What a refusal tells the caller.
 
 import rankings { Mallows, PlackettLuce, Problem, StrengthFit }
-import ./helpers { numbers_below }
+import ./helpers { numbers_below, with_numbers }
 
 fn refusal(call: fn() fails Problem) -> Text {
   call() catch problem { return "{problem}" }
@@ -18,14 +18,9 @@ test "a bad model is refused with what was wrong" {
 }
 
 test "a bad random number is named, even after good ones" {
-  numbers = [0.5, 0.0, 1.25]
-  var used = 0
-  expect refusal(() => {
-    _ = Mallows.new([4, 5, 6], 0.0).draw(() => {
-      used += 1
-      numbers[used - 1]
-    })
-  }) == "a random number must be at least 0 and less than 1, but one was 1.25"
+  model = Mallows.new([4, 5, 6], 0.0)
+  expect refusal(() => { _ = with_numbers([0.5, 0.0, 1.25], next => model.draw(next)) })
+    == "a random number must be at least 0 and less than 1, but one was 1.25"
 }
 
 test "bad input to a fit is refused with what was wrong" {

@@ -1,29 +1,24 @@
 import random
 import rankings { PlackettLuce }
-import ./helpers { Sketch, numbers_below, rankings_from, with_full_fields }
+import ./helpers {
+  Sketch, expect_strengths, fitted_to_rankings, numbered, numbers_below, rankings_from,
+  with_full_fields,
+}
 import ./likeliest { items_are_balanced }
 
 // The search among rankings stops a little sooner than the one among contests.
 const wins_tolerance = 1e-7
 
-fn fitted(size: Size, rankings: [List<Int>]) -> PlackettLuce<Int> {
-  :finite(model) = PlackettLuce.fit(numbers_below(size), rankings) else panic("nobody is unbeaten")
-  model
-}
-
-fn expect_strengths(model: PlackettLuce<Int>, expected: [F64], tolerance: F64) {
-  expect model.items().size == expected.size
-  for (item, strength) in model.strengths() { expect strength.is_near(expected[item], tolerance) }
-}
-
 test "with only first places, the strengths are the shares of the wins" {
-  expect_strengths(fitted(3, [[0], [1], [1], [2], [1], []]), [0.2, 0.6, 0.2], 1e-9)
-  expect_strengths(fitted(1, [[0]]), [1.0], 0.0)
+  model = fitted_to_rankings(numbers_below(3), [[0], [1], [1], [2], [1], []])
+  expect_strengths(model, numbered([0.2, 0.6, 0.2]), 1e-9)
+  expect_strengths(fitted_to_rankings([0], [[0]]), numbered([1.0]), 0.0)
 }
 
 test "a single loss is enough for a finite estimate" {
   rankings = List<List<Int>>.filled(9999, [0, 1]) + [[1, 0]]
-  expect_strengths(fitted(2, rankings), [0.9999, 0.0001], 1e-9)
+  model = fitted_to_rankings(numbers_below(2), rankings)
+  expect_strengths(model, numbered([0.9999, 0.0001]), 1e-9)
 }
 
 test "an unbeaten item gets a warning" {
@@ -70,14 +65,14 @@ test "rankings that almost always agree are fitted" {
     order
   })
 
-  model = fitted(40, rankings)
+  model = fitted_to_rankings(numbers_below(40), rankings)
   expect items_are_balanced(model, with_full_fields(40, rankings), tolerance: wins_tolerance)
 }
 
 test "a mix of long and short rankings is fitted" {
   var rng = random.new(each(0..3))
   rankings = [100, 100, 99, 70, 30, 5, 1, 0].map(count => rng.sample(numbers_below(100), count))
-  model = fitted(100, rankings)
+  model = fitted_to_rankings(numbers_below(100), rankings)
   expect items_are_balanced(model, with_full_fields(100, rankings), tolerance: wins_tolerance)
 }
 
@@ -86,18 +81,20 @@ test "fitting recovers the strengths of drawn rankings" {
   count = each(2, 5)
   var rng = random.new(4)
   rankings = List.filled_by(4000, _ => truth.draw_top(count, () => rng.float()))
-  expect_strengths(fitted(5, rankings), [0.1, 0.4, 0.05, 0.25, 0.2], 0.015)
+  model = fitted_to_rankings(numbers_below(5), rankings)
+  expect_strengths(model, numbered([0.1, 0.4, 0.05, 0.25, 0.2]), 0.015)
 }
 
 test "smoothing gives unbeaten and unlisted items finite strengths" {
   model = PlackettLuce.fit_smoothed([0, 1, 2], [[0], [0]], 0.5)
-  expect_strengths(model, [2.5 / 3.5, 0.5 / 3.5, 0.5 / 3.5], 1e-9)
+  expect_strengths(model, numbered([2.5 / 3.5, 0.5 / 3.5, 0.5 / 3.5]), 1e-9)
 }
 
 test "with only first places, the extra wins are added to each item's own" {
   extra = each(1e-3, 0.999, 1.0, 1.001, 2.0, 7.5, 1e3, 1e6)
   model = PlackettLuce.fit_smoothed([0, 1, 2], [[0], [1], [0], [0]], extra)
-  expect_strengths(model, [3.0, 1.0, 0.0].map(wins => (wins + extra) / (4.0 + 3.0 * extra)), 1e-9)
+  shares = [3.0, 1.0, 0.0].map(wins => (wins + extra) / (4.0 + 3.0 * extra))
+  expect_strengths(model, numbered(shares), 1e-9)
 }
 
 test "an extra win counts as one more ranking of each item alone" (
@@ -143,7 +140,8 @@ test "slight smoothing of three short rankings" {
 }
 
 test "overwhelming smoothing gives equal strengths" {
-  expect_strengths(PlackettLuce.fit_smoothed([0, 1], [[0, 1]], F64.max_value()), [0.5, 0.5], 1e-9)
+  model = PlackettLuce.fit_smoothed([0, 1], [[0, 1]], F64.max_value())
+  expect_strengths(model, numbered([0.5, 0.5]), 1e-9)
 }
 
 test "bad input is refused" {
