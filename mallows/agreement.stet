@@ -3,7 +3,7 @@
 
 import ../contest { Outcome }
 import ../defeats
-import ./consensus { is_order }
+import ./lineup { Lineup, is_order, places_in }
 
 pub data Agreement {
   order: List<Size>,
@@ -16,15 +16,14 @@ pub fn find(size: Size, outcomes: [Outcome]) -> Agreement? {
 
   lost_to = defeats.graph_of(size, defeats.losses(outcomes))
   winners_first = lost_to.reverse_toposort() catch _ { return none }
-  is_listed = Set.of(outcomes.flat_map(outcome => outcome.ranking))
-  listed = winners_first.filter(item => is_listed.has(item))
+  turns = places_in(winners_first.map(item => Size(item)))
+  lineup = Lineup.new(size, outcomes.flat_map(outcome => outcome.ranking), item => turns[item])
 
-  var places = List.filled(size, listed.size)
-  for place, item in listed { places[item] = place }
-  Agreement {
-    order: List.filled_by(size, item => Size(item)).sorted_by(item => places[item]),
-    is_only: listed.all(item => {
-      places[item] == 0 or lost_to.successors(item).has(listed[places[item] - 1])
-    }),
-  }
+  // Two neighbors could swap, unless the lower one lost to the other.
+  is_only = lineup.order[..lineup.listed].all(item => {
+    place = lineup.places[item]
+    place == 0 or lost_to.successors(item).has(u32(lineup.order[place - 1]))
+  })
+
+  Agreement { order: lineup.order, is_only }
 }

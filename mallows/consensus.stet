@@ -7,6 +7,7 @@
 
 import ../contest { Outcome }
 import ./agreement
+import ./lineup { is_order }
 import ./votes { Votes }
 
 // Solving a group takes about 20 ms at this size, and twice as long for each extra item.
@@ -49,11 +50,6 @@ pub fn find_for_contests(size: Size, outcomes: [Outcome]) -> Consensus {
   }
 
   Consensus { order: agreed.order, is_best: true }
-}
-
-// Whether it has each of the numbers below `size` once.
-pub spec fn is_order(order: [Size], size: Int) -> Bool {
-  order.size == size and order.all_distinct(item => item) and every item in order { item < size }
 }
 
 // Moves each item in turn to the place where it agrees most with the votes, and returns whether any
