@@ -16,12 +16,11 @@ const largest_exact_group = 16
 pub data Consensus { order: List<Size>, is_best: Bool }
 
 pub fn find(votes: Votes) -> Consensus {
-  proved require is_order(votes.guess, votes.guess.size), votes.listed <= votes.guess.size
-  claim is_order(result.order, votes.guess.size)
-  claim if votes.listed <= largest_exact_group { result.is_best }
+  claim is_order(result.order, votes.guess.order.size)
+  claim if votes.guess.listed <= largest_exact_group { result.is_best }
 
-  guess = votes.guess
-  listed = votes.listed
+  guess = votes.guess.order
+  listed = votes.guess.listed
   var order = List.filled_by(listed, item => Size(item)), is_best = true
   while move_each_item(votes, edit order) {}
   for (start, end) in groups(votes, order) {

@@ -16,12 +16,10 @@ pub fn Lineup.new(size: Size, listed_items: [Size], key_of: fn(Size) -> Int) -> 
   var is_listed = List.filled(size, false)
   for item in listed_items { is_listed[item] = true }
 
-  keys = List.filled_by(size, item => if is_listed[item] { key_of(item) } else { Int.max_value() })
-  order = List.filled_by(size, item => Size(item)).sorted_by(item => keys[item])
+  var order = List.filled_by(size, item => Size(item))
+  order.sort_by_int(item => if is_listed[item] { key_of(item) } else { Int.max_value() })
   Lineup { places: places_in(order), order, listed: is_listed.count(flag => flag) }
 }
-
-pub fn Lineup.is_listed(self, item: Size) -> Bool { @places[item] < @listed }
 
 // Returns where each number comes in an order of them all.
 pub fn places_in(order: [Size]) -> List<Size> {

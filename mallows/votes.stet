@@ -1,115 +1,97 @@
 // What the search for a reference needs to know about some rankings or contests.
 
 import ../contest { Outcome }
+import ./lineup { Lineup }
 
-// Where an item comes in a ranking. If it's in the field but isn't listed, that's just past the
-// end.
-data Mention { ranking: Size, place: Size }
+// The first `listed` of the items are a ranking, and the rest are below all of those.
+data Vote { items: List<Size>, listed: Size }
 
-// The items that are below all of a ranking's own.
-type Unlisted = everyone_else | by_ranking(List<List<Size>>)
+fn Vote.ranking(self) -> [Size] { @items[..@listed] }
 
-// An item that's never listed belongs at the end. The rest are numbered by their places in the
-// guess, so that the search takes no longer in a large catalog.
+fn Vote.unlisted(self) -> [Size] { @items[@listed..] }
+
+// What a vote says of the items that it doesn't hold. A plain ranking beats them all, but holding
+// them would take too long in a large catalog.
+type Others = beaten | absent
+
+// Where a vote lists an item.
+data Mention { vote: Size, place: Size }
+
+// Only the items that some vote lists are kept, and they're numbered by their places in the guess.
+// So the search takes no longer in a large catalog.
 pub type Votes {
-  pub readonly guess: List<Size>,
-  pub readonly listed: Size,
-  rankings: List<List<Size>>,
-  unlisted: Unlisted,
-  mentions: List<List<Mention>>,
+  pub readonly guess: Lineup,
+  votes: List<Vote>,
+  others: Others,
+  mentions: List<List<Mention>>,  // For each item, the places that it's listed in.
+  omissions: List<List<Size>>,    // For each item, the votes that hold it as unlisted.
 }
 
 // The rankings are of the numbers below `size`.
-pub fn Votes.of_rankings(size: Size, rankings: [List<Size>]) -> Votes {
-  scores = borda_scores(size, rankings)
-  guess = List.filled_by(size, item => Size(item)).sorted_by(item => -scores[item])
-  listed = scores.count(score => score > 0)
-  places = places_in(guess)
-  numbered = rankings.map(ranking => ranking.map(item => places[item]))
-  mentions = mentions_in(listed, numbered)
-  Votes { guess, listed, rankings: numbered, unlisted: :everyone_else, mentions }
+pub fn Votes.of_rankings(size: Size, take rankings: List<List<Size>>) -> Votes {
+  var votes = List<Vote>()
+  votes.reserve(rankings.size)
+  for ranking in take rankings { votes.push(Vote { listed: ranking.size, items: ranking }) }
+  Votes.new(size, votes, :beaten)
 }
 
-// If every field has all the items, this makes the same guess as `of_rankings`, so that equally
-// good references are chosen between in the same way.
 pub fn Votes.of_contests(size: Size, outcomes: [Outcome]) -> Votes {
-  var net_wins = List.filled(size, 0), is_listed = List.filled(size, false)
-  for outcome in outcomes {
-    for item in outcome.unlisted { net_wins[item] -= outcome.ranking.size }
-    for place, item in outcome.ranking {
-      net_wins[item] += (outcome.field_size() - 1 - place) - place
-      is_listed[item] = true
-    }
-  }
-
-  guess = List
-    .filled_by(size, item => Size(item))
-    .sorted_by(item => if is_listed[item] { -net_wins[item] } else { Int.max_value() })
-  listed = is_listed.count(flag => flag)
-  places = places_in(guess)
-  rankings = outcomes.map(outcome => outcome.ranking.map(item => places[item]))
-  unlisted = outcomes.map(outcome => {
-    outcome.unlisted.filter(item => is_listed[item]).map(item => places[item])
-  })
-
-  var mentions = mentions_in(listed, rankings)
-  for index, items in unlisted {
-    for item in items {
-      mentions[item].push(Mention { ranking: index, place: rankings[index].size })
-    }
-  }
-
-  Votes { guess, listed, rankings, unlisted: :by_ranking(unlisted), mentions }
+  votes = outcomes.map(outcome => Vote { items: outcome.field(), listed: outcome.ranking.size })
+  Votes.new(size, votes, :absent)
 }
 
-// For each rival, returns how many more rankings put this item above it than below it. This is
-// worked out each time, since a table of all the pairs wouldn't fit in memory for a long list.
-pub fn Votes.margins(self, item: Size) -> List<Int> {
-  mentions = @mentions[item]
-  var margins = match @unlisted {
-    // A ranking that lists just one of the two prefers that one, and one that lists both cancels
-    // out.
-    :everyone_else => @mentions.map(rival_mentions => mentions.size - rival_mentions.size)
-    :by_ranking(_) => List.filled(@listed, 0)
+fn Votes.new(size: Size, take votes: List<Vote>, others: Others) -> Votes {
+  var listed_items = List<Size>()
+  for vote in votes { listed_items.extend(vote.ranking()) }
+  scores = net_wins(size, votes, others)
+  guess = Lineup.new(size, listed_items, item => -scores[item])
+
+  var mentions = List.filled(guess.listed, List<Mention>())
+  var omissions = List.filled(guess.listed, List<Size>())
+  for index, edit vote in votes {
+    for edit item in vote.items { item = guess.places[item] }
+    vote.items.retain(item => item < guess.listed)
+    for place, item in vote.ranking() { mentions[item].push(Mention { vote: index, place }) }
+    for item in vote.unlisted() { omissions[item].push(index) }
   }
 
-  for mention in mentions {
-    ranking = @rankings[mention.ranking]
-    for rival in ranking[..mention.place] { margins[rival] -= 1 }
-    if mention.place == ranking.size { continue }
-    for rival in ranking[mention.place + 1..] { margins[rival] += 1 }
-    if @unlisted is :by_ranking(unlisted) {
-      for rival in unlisted[mention.ranking] { margins[rival] += 1 }
-    }
-  }
-
-  margins
+  Votes { guess, votes, others, mentions, omissions }
 }
 
-// An item's score is its wins less its losses over all pairs, counted up from an item that's never
-// listed. So it's positive for all the others.
-fn borda_scores(size: Size, rankings: [List<Size>]) -> List<Int> {
-  claim result.size == size
-
+// Returns each item's wins less its losses over all pairs, plus an amount that's the same for all.
+fn net_wins(size: Size, votes: [Vote], others: Others) -> List<Int> {
+  // A listed item beats each of the others, and is spared their loss to each listed one.
+  lead_on_others = if others is :beaten { size } else { 0 }
   var scores = List.filled(size, 0)
-  for ranking in rankings {
-    for place, item in ranking { scores[item] += (size - 1 - place) - place + ranking.size }
+  for vote in votes {
+    for item in vote.unlisted() { scores[item] -= vote.listed }
+    for place, item in vote.ranking() {
+      scores[item] += (vote.items.size - 1 - place) - place + lead_on_others
+    }
   }
 
   scores
 }
 
-fn places_in(order: [Size]) -> List<Size> {
-  var places = List.filled(order.size, Size(0))
-  for place, item in order { places[item] = place }
-  places
-}
-
-fn mentions_in(size: Size, rankings: [List<Size>]) -> List<List<Mention>> {
-  var mentions = List.filled(size, List<Mention>())
-  for index, ranking in rankings {
-    for place, item in ranking { mentions[item].push(Mention { ranking: index, place }) }
+// For each rival, returns how many more votes put this item above it than below it. This is worked
+// out each time, since a table of all the pairs wouldn't fit in memory for a long list.
+pub fn Votes.margins(self, item: Size) -> List<Int> {
+  mentions = @mentions[item]
+  var margins = match @others {
+    // A vote that lists just one of the two prefers that one, and one that lists both cancels out.
+    :beaten => @mentions.map(rival_mentions => mentions.size - rival_mentions.size)
+    :absent => List.filled(@guess.listed, 0)
   }
 
-  mentions
+  for mention in mentions {
+    items = @votes[mention.vote].items
+    for rival in items[..mention.place] { margins[rival] -= 1 }
+    for rival in items[mention.place + 1..] { margins[rival] += 1 }
+  }
+
+  for index in @omissions[item] {
+    for rival in @votes[index].ranking() { margins[rival] -= 1 }
+  }
+
+  margins
 }
