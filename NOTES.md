@@ -21,7 +21,6 @@
     it lists, without granting the package any permission or editing it.
 
 ## Other rules that a user would notice
-- The desired number of swapped pairs is a mean over full rankings.
 - Fitting a reference never stops early, even if many thousands of items take minutes.
 - A top-only ranking's swapped pairs include those between a listed item and one that's left out, but
   not those between two that are left out.
@@ -41,8 +40,7 @@
 - Parts that were never compared are as fine as possible, in order of their first items. An item that
   never took part is a part alone.
 - The fewer the `extra_wins`, the longer an unbeaten item's lead. With plain rankings or full fields,
-  it grows without limit. If `strengths()` then rounds the weakest to 0, `log_strengths()` still has
-  them. A model that's rebuilt from the rounded strengths takes them as really 0.
+  it grows without limit.
 - Extra wins count as exactly the float that's given. So ten items' 0.1 are a little more than one
   win, which can matter to a group that's held at huge odds.
 - Contests are checked in order, each one's field before its ranking, even if the ranking is empty.

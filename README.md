@@ -1,7 +1,7 @@
 # rankings
-A Stet package that draws rankings which are mostly right and sometimes surprising, for testing a
-voting rule or varying a results page. It gives each ranking's probability, and fits its models to
-rankings that you've observed, even if only some of the items took part in each.
+This Stet package draws rankings that are mostly right and sometimes surprising, for testing a voting
+rule or varying a results page. It gives each ranking's probability, and fits its models to rankings
+that you've observed, even if only some of the items took part in each. It has two models.
 
 - **`Mallows`** takes a reference order and a noise from 0 to 1. Each swapped pair multiplies a
   ranking's probability by the noise, so 0 gives the reference and 1 gives a fair shuffle.
@@ -9,7 +9,10 @@ rankings that you've observed, even if only some of the items took part in each.
   left, with a chance in proportion to its strength. Items with [a strength of 0](#a-strength-of-0)
   come last.
 
-Add it to your project with `stet add PATH_TO_THIS_FOLDER local/rankings`, and then:
+## Getting started
+Add the package to your project with `stet add PATH_TO_THIS_FOLDER local/rankings`. If you don't have
+a project yet, `stet new DIR tool empty` makes one. Then save this program as src/main.stet. It draws
+some ballots near a reference order, and works back from them to each item's strength.
 
 ```stet
 import random
@@ -21,17 +24,29 @@ fn main() {
 
   voters = Mallows.with_expected_swaps(trees, 1.5)
   ballot = voters.draw(() => rng.float())
-  Console.print("{ballot} has a probability of {voters.probability(ballot)}")
+  Console.print("{ballot} has a probability of {voters.probability(ballot).to_fixed(6)}")
 
   ballots = List.filled_by(100, _ => voters.draw_top(2, () => rng.float()))
   match PlackettLuce.fit(trees, ballots) {
-    :finite(model) => Console.print("{model.strengths()}")
+    :finite(model) => for (tree, strength) in model.strengths() {
+      Console.print("{tree} has a strength of {strength.to_fixed(6)}")
+    }
     :no_finite_estimate(warning) => Console.print("{warning}")
   }
 }
 ```
 
-demo/main.stet is a longer example.
+Run it with `stet run src/main.stet`, and it prints:
+
+```text
+["ash", "oak", "cedar", "birch"] has a probability of 0.048888
+oak has a strength of 0.515773
+ash has a strength of 0.281416
+birch has a strength of 0.125809
+cedar has a strength of 0.077002
+```
+
+For a longer example, run `stet run demo/main.stet` in this folder.
 
 ## Calls
 A ranking is a list of items, best first. Items can be texts, integers or any other type that can be
@@ -43,36 +58,37 @@ The package has no randomness of its own. `random` is your function, which retur
 at least 0 and less than 1. Bad input fails with a `Problem` that says what was wrong, except
 that `count` is a `Size`, so passing a negative one panics.
 
-| On both models | |
+| On both models | What it does |
 |-|-|
-| `draw(random)` | A ranking of all the items. |
-| `draw_top(count, random)` | Just the first places of that ranking. |
-| `probability(ranking)` | The chance that a draw begins that way, by the model's formula. |
-| `log_probability(ranking)` | Its logarithm, for long rankings whose chance would round to 0. |
-| `narrowed(field)` | The model of just those items, in this one's order, with the same noise or strengths. Its cost depends only on the field's size. |
+| `draw(random)` | It draws a ranking of all the items. |
+| `draw_top(count, random)` | It draws just the first places of that ranking. |
+| `probability(ranking)` | It gives the chance that a draw begins that way, as a float from the model's formula. |
+| `log_probability(ranking)` | It gives the logarithm of that, for long rankings whose chance would round to 0. |
+| `narrowed(field)` | It gives the model of just those items, in this one's order, with the same noise or strengths. Its cost depends only on the field's size. |
 
-| `Mallows` | |
+| On `Mallows` | What it does |
 |-|-|
-| `new(reference, noise)` | A model, which has `reference()` and `noise`. |
-| `with_expected_swaps(reference, wanted)` | Tunes the noise to a mean number of swapped pairs, up to half of all pairs. |
-| `expected_swaps()`, `swapped_pairs(ranking)` | That mean, and the count for one ranking. |
-| `fit_noise(reference, rankings)` | The likeliest noise. |
-| `fit(items, rankings)` | The reference too, as `:likeliest(model)` or `:approximate(model)`. `.model()` gets either. Finding the best order is NP-hard, so it may be approximate if more than 16 items are listed. |
+| `new(reference, noise)` | It builds a model, which has `reference()` and `noise`. |
+| `with_expected_swaps(reference, wanted)` | It tunes the noise to a mean number of swapped pairs in a full ranking, up to half of all pairs. |
+| `expected_swaps()`, `swapped_pairs(ranking)` | They give that mean, and the count for one ranking. |
+| `fit_noise(reference, rankings)` | It gives the model with the likeliest noise. |
+| `fit(items, rankings)` | It fits the reference too, and gives `:likeliest(model)` or `:approximate(model)`. `.model()` gets either. |
 
-| `PlackettLuce` | |
+| On `PlackettLuce` | What it does |
 |-|-|
-| `new(pairs)`, `from_log_strengths(pairs)` | A model from `(item, strength)` pairs, or their logarithms. A strength is finite and at least 0, and a logarithm is finite or minus infinity. |
-| `items()`, `strengths()`, `log_strengths()` | What it holds. `strengths()` are scaled to add up to 1, unless they're all 0. |
-| `fit(items, rankings)` | `:finite(model)`, or `:no_finite_estimate(warning)` if some item or group never lost to the rest. An item that's never listed causes that too. |
-| `fit_smoothed(items, rankings, extra_wins)` | Always gives finite strengths, by crediting each item with some extra wins, such as 0.5. |
+| `new(pairs)`, `from_log_strengths(pairs)` | They build a model from `(item, strength)` pairs, or from their logarithms. A strength is finite and at least 0, and a logarithm is finite or minus infinity. |
+| `items()`, `strengths()`, `log_strengths()` | They give what the model holds. `strengths()` are scaled to add up to 1, unless they're all 0. |
+| `fit(items, rankings)` | It gives `:finite(model)`, or `:no_finite_estimate(warning)` if some item or group never lost to the rest. An item that's never listed causes that too. |
+| `fit_smoothed(items, rankings, extra_wins)` | It always gives finite strengths, by crediting each item with some extra wins, such as 0.5. |
 
-Drawing a million items takes about a second. Fitting a thousand rankings of a thousand items takes
-a few seconds with either model, or up to about 15 with `Mallows.fit` if they're close to random.
-`Mallows.fit` compares every pair of listed items, and does so more often the more the rankings
-disagree. With a handful of rankings of 10,000 items, it takes about 3 seconds if they mostly agree,
-and up to a minute if they're random. 50,000 items take a minute or two even if they mostly agree.
+### Saving strengths
+Save a model by its `log_strengths()`, and rebuild it with `from_log_strengths`. Plain `strengths()`
+can round to 0, and a model that's rebuilt from them takes those as really 0. For example, smooth the
+one ranking 0, 1, 2, 3 by 1e-200 extra wins. The ranking 0, 1, 3, 2 then has a probability of 1e-200.
+It has just the same in a model that's rebuilt from the log strengths, but 0.5 in one that's rebuilt
+from the plain strengths.
 
-## A strength of 0
+### A strength of 0
 An item may have a strength of 0, as a result with no clicks does. A log strength of minus infinity
 means the same. The item keeps its position in `items()`, may be in a field, and takes its random
 number like any other.
@@ -91,35 +107,50 @@ ranking of it. Each listed item beats those listed after it and the field's unli
 says nothing about the items outside its field.
 
 ```stet
-races: List<Contest<Text>> = [
-  Contest { field: ["ann", "bo", "cy"], ranking: ["bo"] },
-  Contest { field: ["bo", "di"], ranking: ["di", "bo"] },
-]
-model = PlackettLuce<Text>.fit_smoothed_to_contests(["ann", "bo", "cy", "di"], races, 0.5)
-Console.print("Di beats Ann with a chance of {model.narrowed(["ann", "di"]).probability(["di"])}")
+import local/rankings { Contest, PlackettLuce }
+
+fn main() {
+  races: List<Contest<Text>> = [
+    Contest { field: ["ann", "bo", "cy"], ranking: ["bo"] },
+    Contest { field: ["bo", "di"], ranking: ["di", "bo"] },
+  ]
+
+  model = PlackettLuce<Text>.fit_smoothed_to_contests(["ann", "bo", "cy", "di"], races, 0.5)
+  chance = model.narrowed(["ann", "di"]).probability(["di"])
+  Console.print("Di beats Ann with a chance of {chance.to_fixed(6)}")
+}
+```
+
+This program prints:
+
+```text
+Di beats Ann with a chance of 0.772937
 ```
 
 Each fit has a twin, which judges each contest by the model narrowed to its field.
 
-| | |
+| Fit to contests | What it does |
 |-|-|
-| `Mallows.fit_noise_to_contests(reference, contests)` | The likeliest noise. |
-| `Mallows.fit_to_contests(items, contests)` | `:likeliest(model)`, or perhaps `:approximate(model)` if more than 16 items are listed. But if some order agrees with every contest, you always get such an order, as `:likeliest` with a noise of 0. |
-| `PlackettLuce.fit_to_contests(items, contests)` | `:never_compared(warning)` if the items fall into `parts` where nobody beat anybody in another part. Otherwise `:no_finite_estimate(warning)`, whose `winners` are the smallest group that no outsider beat, or `:finite(model)` if there's none. It fails if a group couldn't be placed, as below. |
-| `PlackettLuce.fit_smoothed_to_contests(items, contests, extra_wins)` | Always finite strengths. An extra win is a win over all the items. |
+| `Mallows.fit_noise_to_contests(reference, contests)` | It gives the model with the likeliest noise. |
+| `Mallows.fit_to_contests(items, contests)` | It gives `:likeliest(model)` or `:approximate(model)`. If some order agrees with every contest, you always get such an order, as `:likeliest` with a noise of 0. |
+| `PlackettLuce.fit_to_contests(items, contests)` | It gives `:never_compared(warning)` if the items fall into `parts` where nobody beat anybody in another part. Otherwise it gives `:no_finite_estimate(warning)`, whose `winners` are the smallest group that no outsider beat, or `:finite(model)` if there's none. It fails if [a group couldn't be placed](#limits). |
+| `PlackettLuce.fit_smoothed_to_contests(items, contests, extra_wins)` | It always gives finite strengths. An extra win is a win over all the items. |
 
 These can fail with a `BadContest` as well as a `Problem`. It's `:repeated_in_field`,
 `:unknown_in_field`, `:repeated_in_ranking` or `:outsider_in_ranking`, with the contest's index and
 then the item's.
 
-Fitting strengths to 100,000 contests of 2 to 10 among 10,000 items takes 1 to 5 seconds, or up to
-about 40 if upsets are rare and there's little or no smoothing. Fitting the noise takes
-under a second, and so does fitting a reference to 10,000 such contests among 1,000 items. If just
-one order agrees with every contest, a million items take about a second. Otherwise the reference's
-time grows as `Mallows.fit`'s does.
+Smoothing pulls an item with few contests toward the whole field of items, and can lift it even above
+the only one who beat it. Say that each of players 0 to 3 beats the next in 10 games, and then 4 beats
+5 once and 5 beats 6 once. Smoothed by 0.5 extra wins, 5 beats 4 with a chance of 0.896509, although
+4 won their only game.
+
+## Limits
+Finding the best reference is NP-hard, so either fit of one may be `:approximate` if more than 16
+items are listed.
 
 The odds between any two items under fitted strengths are within 0.1% of the likeliest, in whatever
-order you give the items. When some field lacks an item, there are three limits:
+order you give the items. When some field lacks an item, there are three more limits:
 - A group may be held in place only by results at odds beyond 1e100 to 1, whichever side won them.
   Extra wins count as results here. Then `fit_to_contests` either places it correctly, or fails with
   the Problem `:not_converged`, which says that a group couldn't be placed. Smoothing still gives
@@ -130,9 +161,24 @@ order you give the items. When some field lacks an item, there are three limits:
 - If no order agrees with every contest, an `:approximate` reference can be far from the best when
   each item met only a few others, as on a ladder. Strengths suit such results better.
 
+## Timings
+| Job | Rough time |
+|-|-|
+| Draw a ranking of a million items. | It takes about a second. |
+| Fit either model to 1,000 rankings of 1,000 items. | It takes a few seconds, or up to about 15 for a reference if they're close to random. |
+| Fit a reference to a handful of rankings of 10,000 items. | It takes about 3 seconds if they mostly agree, and up to a minute if they're random. |
+| Fit a reference to a handful of rankings of 50,000 items. | It takes a minute or two, even if they mostly agree. |
+| Fit strengths to 100,000 contests of 2 to 10 among 10,000 items. | It takes 1 to 5 seconds, or up to about 40 if upsets are rare and there's little or no smoothing. |
+| Fit the noise to those contests. | It takes under a second. |
+| Fit a reference to 10,000 such contests among 1,000 items. | It takes under a second. |
+| Fit a reference to contests among a million items, when just one order agrees with them all. | It takes about a second. |
+
+Except in that last case, fitting a reference compares every pair of listed items, and does so more
+often the more the rankings or contests disagree.
+
 ## What's proved
-Each proof is checked for items that are Ints or for Texts, and not for every type. Except where it
-says so, the proofs don't rule out a panic or a call that never ends.
+`stet prove` checks the proofs. Each is for items that are Ints or for Texts, and not for every type.
+Except where it says so, the proofs don't rule out a panic or a call that never ends.
 
 **Draws**
 - A draw from either model succeeds exactly when its random numbers are all in range. It takes one
@@ -192,39 +238,46 @@ contests. Both are only tested.
 The speed of the same search among contests is only tested, and so is that of any whole call.
 
 ## What's only tested
-- That a new project can add the package as shown above, grant it nothing, and build and run this
-  page's examples and every call in its tables. `stet test --scripts` tries that, but a plain
-  `stet test` doesn't.
-- The values of the probabilities, against sums over every order of a few items, and for Mallows
-  against a plain product for up to 255. So is that `probability` keeps the order of
-  `log_probability`.
-- That draws come as often as their probabilities say, and that a top-only draw begins the full one.
-- Which ranking a list of numbers gives, against plain versions and one seed's recorded results.
-- That strengths of 0 are shuffled fairly, read back as 0, and don't change the other items' order or
-  chances, and that a few models without one give their recorded draws and probabilities.
-- That tuning reaches its target, and which input `with_expected_swaps` and `PlackettLuce.new` accept.
-- That a `:likeliest` reference is the best, against a plain exact search, on a hard case of each
-  size from 5 to 16, on generated ones of 5 and 9 items, and on a long order made of small tangles.
-- That a fitted noise and fitted strengths are the likeliest, and that `extra_wins` counts as that
-  many more rankings, for whole numbers and fractions, down to the smallest float.
-- That the fits finish promptly on long rankings that almost agree (strengths only), and on short
-  lists from a million items.
-- That the fits to contests are the likeliest, which includes that missing a contest doesn't count in
-  the fitted numbers, and that full fields give the answers of their rankings alone.
-- That groups which are held at huge odds are placed correctly, with or without smoothing, on
-  generated ladders with newcomers, and what happens on either side of the limit.
-- That a fitted reference agrees with every contest whenever some order does, with a noise of 0, on
-  generated contests among up to 80 items and on a ladder of a million.
-- A contest warning's parts and winners, against trying every group of up to 6 items.
-- That narrowing a million items is cheap, that 100,000 contests are fitted promptly, and that a few
-  contests of 100,000 items are smoothed promptly.
-- Which `Problem` or `BadContest` a refusal gives, and its words. We know of no input that causes
-  `:not_converged`, except contests that are past the limit.
+The rest is tested on examples and generated inputs, and isn't proved. `stet test --scripts` runs all
+of the tests. A plain `stet test` leaves out those of speed and of importing the package.
+
+**Draws.** Rankings come as often as their probabilities say, and a top-only draw begins the full
+one. The ranking that a list of numbers gives is compared with plain versions and recorded results.
+Strengths of 0 are shuffled fairly, read back as 0, and don't change the other items' order or chances.
+
+**Probabilities.** Their values are compared with sums over every order of a few items, and for
+Mallows with a plain product for up to 255. The tests also check that `probability` keeps the order of
+`log_probability`, and that tuning reaches its target.
+
+**Fitted references.** A fitted noise is the likeliest. A `:likeliest` reference is compared with a
+plain exact search, on a hard case of each size from 5 to 16, on generated ones of 5 and 9 items, and
+on a long order made of small tangles. If some order agrees with every contest, so does the fitted
+one. That's tried on generated contests among up to 80 items, and on a ladder of a million.
+
+**Fitted strengths.** They're the likeliest, and `extra_wins` counts as that many more rankings, for
+whole numbers and fractions, down to the smallest float. Groups that are held at huge odds are placed
+correctly, with or without smoothing. That's tried on generated ladders with newcomers, and on either
+side of the limit of 1e100 to 1.
+
+**Contests.** The fits to contests are the likeliest too, so missing a contest doesn't count in the
+fitted numbers. Full fields give the answers of their rankings alone. A warning's parts and winners
+are compared with trying every group of up to 6 items.
+
+**Refusals.** The tests check which `Problem` or `BadContest` a refusal gives, its words, and which
+input `with_expected_swaps` and `PlackettLuce.new` accept. We know of no input that causes
+`:not_converged`, except contests that are past the limit.
+
+**Speed.** The fits finish promptly on short lists from a million items, and on 100,000 contests.
+Fitting strengths also does on long rankings that almost agree, and smoothing does on a few contests
+of 100,000 items. Narrowing a million items is cheap.
+
+**Importing.** A new project can add the package as shown above, grant it nothing, and make every call
+in this page's tables. There, this page's examples print just what it shows.
 
 ## What's checked at run time
-- That each random number is in range, on every draw.
-- That each log strength is finite or minus infinity whenever a `PlackettLuce` is built, and finite
-  whenever one is fitted. It's proved that no model gets around those checks.
-- That a Mallows model's noise has a logarithm of at most 0, and its totals have finite ones of at
-  least 0, as it's built. The prover can't follow `ln` or `exp`.
-- Most indexes and sums in the fitting code.
+- Every draw checks that each random number is in range.
+- Building a `PlackettLuce` checks that each log strength is finite or minus infinity, and fitting one
+  checks that each is finite. It's proved that no model gets around those checks.
+- Building a `Mallows` checks that its noise has a logarithm of at most 0, and that its totals have
+  finite ones of at least 0. The prover can't follow `ln` or `exp`.
+- Most indexes and sums in the fitting code are checked as it runs.

@@ -15,21 +15,16 @@ fail() {
   exit 1
 }
 
-# Prints README.md's example with this number, counting from 1.
-readme_example() {
-  awk -v wanted="$1" '/^```/ { on = /^```stet/ && ++seen == wanted; next } on' "$readme"
+# Prints README.md's block in language $1 with number $2, counting from 1. Each stet block is an
+# example, and the text block with the same number is what it prints.
+readme_block() {
+  awk -v fence='```'"$1" -v wanted="$2" \
+    '/^```/ { on = $0 == fence && ++seen == wanted; next } on' "$readme"
 }
 
 # Prints the name of each call in README.md's tables.
 readme_calls() {
   grep '^|' "$readme" | grep -oE '[`.][a-z_]+\(' | tr -d '`.(' | sort -u
-}
-
-put_in_main() {
-  echo 'import local/rankings { Contest, PlackettLuce }'
-  echo 'fn main() {'
-  sed 's/^./  &/'
-  echo '}'
 }
 
 round_to_six_places() {
@@ -42,13 +37,12 @@ round_to_six_places() {
   }'
 }
 
-# Builds and runs the program on standard input, which has to print what's in $cases/$1.out.
-check_program() {
+# Builds and runs the program on standard input, and saves what it prints in $scratch/printed.
+run_program() {
   echo "Trying $1"
   cat > src/main.stet
   stet build -o "$scratch/program"
   "$scratch/program" > "$scratch/printed"
-  round_to_six_places < "$scratch/printed" | diff "$cases/$1.out" -
 }
 
 stet new "$scratch/user" tool empty > /dev/null
@@ -61,18 +55,15 @@ stet add "$package" local/rankings
 if grep -rn '^import /' deps; then fail "a package can't import a path that starts with /"; fi
 
 for number in $(seq "$(grep -c '^```stet' "$readme")"); do
-  readme_example "$number" > "$scratch/example"
-  if grep -q '^fn main' "$scratch/example"; then
-    check_program "readme_$number" < "$scratch/example"
-  else
-    put_in_main < "$scratch/example" | check_program "readme_$number"
-  fi
+  readme_block stet "$number" | run_program "example $number"
+  readme_block text "$number" | diff - "$scratch/printed"
 done
 
 # These say `import rankings` so that they're checked and formatted with the rest of this project.
 for program in "$cases"/*.stet; do
-  sed 's|^import rankings|import local/rankings|' "$program" |
-    check_program "$(basename "$program" .stet)"
+  name=$(basename "$program" .stet)
+  sed 's|^import rankings|import local/rankings|' "$program" | run_program "$name"
+  round_to_six_places < "$scratch/printed" | diff "$cases/$name.out" -
 done
 
 # A build only asks for the permissions that its calls need, so none of them may be left out.

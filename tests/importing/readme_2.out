@@ -1,1 +1,0 @@
-Di beats Ann with a chance of 0.772937
